@@ -1,0 +1,35 @@
+// What a regional server tells the command about one round. Each reply is a line of JSON.
+import json { Json }
+
+pub type Units = Int where 0 <= it
+
+// Units by product. A product that's left out has none.
+pub type Counts = Map<Text, Units>
+
+// An allowance that one server passes to another. Each link numbers its transfers from 1.
+pub data Transfer { number: Int, product: Text, units: Units }
+
+// All that has ever passed one end of a link. `last` is the highest transfer number among it.
+pub data Flow { last: Int, units: Counts } where 0 <= last
+
+// A server's books at the moment that it joined a round. `stocked` is all that has ever come to it
+// from outside the fleet. `sent` and `received` have every link, by the server at its other end.
+pub data State {
+  round: Text,
+  server: Text,
+  stocked: Counts,
+  held: Counts,
+  sold: Counts,
+  sent: Map<Text, Flow>,
+  received: Map<Text, Flow>,
+}
+
+// The transfers that arrived on one link after the state was recorded, and before the marker.
+pub data LinkLog { round: Text, from: Text, transfers: List<Transfer> }
+
+// A server sends its state, and then a log for each link in `received`. It sends `spoiled` in place
+// of any of those if it can't finish the round.
+pub type Reply = state(State) | log(LinkLog) | spoiled(Spoiled)
+pub data Spoiled { reason: Text }
+
+pub Reply is Json { tag = :member("type") }
