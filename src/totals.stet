@@ -1,0 +1,55 @@
+// Adds up a snapshot, product by product.
+import ./snapshot { Piece, Snapshot }
+import ./tally { Tally, units_carried, units_in }
+
+pub data Totals { held: Tally, sold: Tally, in_transit: Tally, stocked: Tally }
+
+pub spec fn fleet_sum(snapshot: Snapshot, units: fn(Piece) -> Int) -> Int {
+  snapshot.pieces.values().sum(units)
+}
+
+pub spec fn units_logged(piece: Piece, product: Str) -> Int {
+  piece.logs.values().sum(log => units_carried(log.transfers, product))
+}
+
+pub fn add_up(snapshot: Snapshot) -> Totals {
+  claim every product: Text {
+    result.held.units(product) == fleet_sum(snapshot, p => units_in(p.state.held, product))
+      and result.sold.units(product) == fleet_sum(snapshot, p => units_in(p.state.sold, product))
+      and result.in_transit.units(product) == fleet_sum(snapshot, p => units_logged(p, product))
+      and result.stocked.units(product)
+        == fleet_sum(snapshot, p => units_in(p.state.stocked, product))
+  }
+
+  var totals = Totals { held: Tally(), sold: Tally(), in_transit: Tally(), stocked: Tally() }
+  for _, piece in snapshot.pieces {
+    totals.held.add(piece.state.held)
+    totals.sold.add(piece.state.sold)
+    totals.stocked.add(piece.state.stocked)
+    add_logs(edit totals.in_transit, piece)
+  }
+
+  totals
+}
+
+fn add_logs(edit tally: Tally, piece: Piece) {
+  claim every product: Text {
+    tally.units(product) == (old tally).units(product) + units_logged(piece, product)
+  }
+
+  for _, log in piece.logs { tally.add_transfers(log.transfers) }
+}
+
+// All the units of a product that exist.
+pub fn Totals.total(self, product: Str) -> i128 {
+  @held.units(product) + @sold.units(product) + @in_transit.units(product)
+}
+
+// Lists every product that's held, sold, in transit or stocked, in order.
+pub fn Totals.products(self) -> List<Text> {
+  var products = Set.of(@stocked.sums.keys())
+  products.extend(@held.sums.keys())
+  products.extend(@sold.sums.keys())
+  products.extend(@in_transit.sums.keys())
+  products.keys().sorted()
+}
