@@ -1,0 +1,110 @@
+// Finds where units appeared or vanished, by balancing the books of each server and each link.
+import ./snapshot { Link, Piece, Snapshot }
+import ./tally { Tally, units_carried, units_in }
+
+// Each server and each link has a Tally of its gains. A gain is above zero if units appeared there,
+// and below zero if they vanished. Products whose books balance are left out.
+pub data Audit { servers: Map<Text, Tally>, links: Map<Link, Tally> }
+
+// What a server has or has passed on, less all that it was given.
+pub spec fn server_gain(piece: Piece, product: Str) -> Int {
+  units_in(piece.state.held, product)
+    + units_in(piece.state.sold, product)
+    + piece.state.sent.values().sum(flow => units_in(flow.units, product))
+    - piece.state.received.values().sum(flow => units_in(flow.units, product))
+    - units_in(piece.state.stocked, product)
+}
+
+spec fn units_sent(pieces: Map<Text, Piece>, from: Str, to: Str, product: Str) -> Int {
+  sender = pieces.get(from) else return 0
+  flow = sender.state.sent.get(to) else return 0
+  units_in(flow.units, product)
+}
+
+spec fn units_arrived(receiver: Piece, from: Str, product: Str) -> Int {
+  flow = receiver.state.received.get(from) else return 0
+  log = receiver.logs.get(from) else return 0
+  units_in(flow.units, product) + units_carried(log.transfers, product)
+}
+
+// What came out of a link or is still in it, less what went in.
+pub spec fn link_gain(pieces: Map<Text, Piece>, from: Str, to: Str, product: Str) -> Int {
+  receiver = pieces.get(to) else return 0
+  units_arrived(receiver, from, product) - units_sent(pieces, from, to, product)
+}
+
+pub fn Audit.new(snapshot: Snapshot) -> Audit {
+  claim every server: Text { result.servers.has(server) == snapshot.pieces.has(server) }
+  claim every server, gains in result.servers {
+    every product: Text {
+      gains.units(product) == server_gain(snapshot.pieces[server], product)
+    }
+  }
+
+  claim every to, piece in snapshot.pieces {
+    every from, _ in piece.state.received { result.links.has(Link { from, to }) }
+  }
+
+  claim every link, gains in result.links {
+    every product: Text {
+      gains.units(product) == link_gain(snapshot.pieces, link.from, link.to, product)
+    }
+  }
+
+  var servers = Map<Text, Tally>(), links = Map<Link, Tally>()
+  for server, piece in snapshot.pieces { servers[server] = balance_server(piece) }
+  for to, piece in snapshot.pieces {
+    for from, _ in piece.state.received {
+      links[Link { from, to }] = balance_link(snapshot, from, to)
+    }
+  }
+
+  Audit { servers, links }
+}
+
+fn balance_server(piece: Piece) -> Tally {
+  claim every product: Text { result.units(product) == server_gain(piece, product) }
+
+  var gains = Tally()
+  gains.add(piece.state.held)
+  gains.add(piece.state.sold)
+  for _, flow in piece.state.sent { gains.add(flow.units) }
+  for _, flow in piece.state.received { gains.subtract(flow.units) }
+  gains.subtract(piece.state.stocked)
+  gains.without_zeros()
+}
+
+fn balance_link(snapshot: Snapshot, from: Str, to: Str) -> Tally {
+  claim every product: Text {
+    result.units(product) == link_gain(snapshot.pieces, from, to, product)
+  }
+
+  receiver = snapshot.pieces[to]
+  var gains = Tally()
+  gains.add(receiver.state.received[from].units)
+  gains.add_transfers(receiver.logs[from].transfers)
+  gains.subtract(snapshot.pieces[from].state.sent[to].units)
+  gains.without_zeros()
+}
+
+pub type Place = server(Text) | link(Link)
+pub data Finding { product: Text, place: Place, gain: i128 }
+
+// Lists the gains by product, with each product's servers before its links.
+pub fn Audit.findings(self) -> List<Finding> {
+  var findings = List<Finding>()
+  for server in @servers.keys().sorted() {
+    for product, gain in @servers[server].sums {
+      findings.push(Finding { product, place: :server(server), gain })
+    }
+  }
+
+  for link in @links.keys().sorted_by(link => (link.from[..], link.to[..])) {
+    for product, gain in @links[link].sums {
+      findings.push(Finding { product, place: :link(link), gain })
+    }
+  }
+
+  findings.sort_by(finding => finding.product[..])
+  findings
+}
