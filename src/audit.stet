@@ -15,13 +15,13 @@ pub spec fn server_gain(piece: Piece, product: Str) -> Int {
     - units_in(piece.state.stocked, product)
 }
 
-spec fn units_sent(pieces: Map<Text, Piece>, from: Str, to: Str, product: Str) -> Int {
+pub spec fn units_sent(pieces: Map<Text, Piece>, from: Str, to: Str, product: Str) -> Int {
   sender = pieces.get(from) else return 0
   flow = sender.state.sent.get(to) else return 0
   units_in(flow.units, product)
 }
 
-spec fn units_arrived(receiver: Piece, from: Str, product: Str) -> Int {
+pub spec fn units_arrived(receiver: Piece, from: Str, product: Str) -> Int {
   flow = receiver.state.received.get(from) else return 0
   log = receiver.logs.get(from) else return 0
   units_in(flow.units, product) + units_carried(log.transfers, product)

@@ -1,0 +1,155 @@
+// Proves that a count neither makes up nor drops a unit: a product's total is what was stocked,
+// plus the gains of every server and every link. None of this runs.
+import ./audit { link_gain, server_gain, units_arrived, units_sent }
+import ./snapshot { Piece, Snapshot }
+import ./tally { units_carried, units_in }
+import ./totals { fleet_sum, units_logged }
+
+spec fn gains_on_links(pieces: Map<Text, Piece>, product: Str) -> Int {
+  pieces.keys().sum(to => pieces.keys().sum(from => link_gain(pieces, from, to, product)))
+}
+
+pub proof fn every_unit_is_explained(snapshot: Snapshot, product: Str) {
+  claim fleet_sum(snapshot, piece => units_in(piece.state.held, product))
+      + fleet_sum(snapshot, piece => units_in(piece.state.sold, product))
+      + fleet_sum(snapshot, piece => units_logged(piece, product))
+    == fleet_sum(snapshot, piece => units_in(piece.state.stocked, product))
+      + fleet_sum(snapshot, piece => server_gain(piece, product))
+      + gains_on_links(snapshot.pieces, product)
+
+  gains_at_servers(snapshot, product)
+  links_add_up(snapshot, product)
+}
+
+proof fn links_add_up(snapshot: Snapshot, product: Str) {
+  claim gains_on_links(snapshot.pieces, product)
+    == fleet_sum(snapshot, piece => all_received(piece, product))
+      + fleet_sum(snapshot, piece => units_logged(piece, product))
+      - fleet_sum(snapshot, piece => all_sent(piece, product))
+
+  pieces = snapshot.pieces
+  names = pieces.keys()
+
+  // All that was sent is the same, whether it's added up by sender or by receiver.
+  prove every from in names {
+    all_sent(pieces[from], product) == names.sum(to => units_sent(pieces, from, to, product))
+  } by {
+    sent_by_link(snapshot, from, product)
+  }
+
+  sum_by_rows_or_columns(
+    names,
+    names,
+    (from, to) => units_sent(pieces, from, to, product),
+    from => all_sent(pieces[from], product),
+    to => names.sum(from => units_sent(pieces, from, to, product)),
+  )
+
+  prove every to in names {
+    names.sum(from => link_gain(pieces, from, to, product))
+      == all_received(pieces[to], product)
+        + units_logged(pieces[to], product)
+        - names.sum(from => units_sent(pieces, from, to, product))
+  } by {
+    arrived_by_link(snapshot, to, product)
+  }
+
+  prove gains_on_links(pieces, product)
+    == names.sum(to => all_received(pieces[to], product))
+      + names.sum(to => units_logged(pieces[to], product))
+      - names.sum(to => names.sum(from => units_sent(pieces, from, to, product)))
+
+  sum_by_key(pieces, piece => all_sent(piece, product))
+  sum_by_key(pieces, piece => all_received(piece, product))
+  sum_by_key(pieces, piece => units_logged(piece, product))
+}
+
+proof fn sum_by_key(pieces: Map<Text, Piece>, f: fn(Piece) -> Int) {
+  claim pieces.values().sum(f) == pieces.keys().sum(name => f(pieces[name]))
+
+  sum_by_name(pieces, pieces.keys(), f)
+}
+
+proof fn gains_at_servers(snapshot: Snapshot, product: Str) {
+  claim fleet_sum(snapshot, piece => server_gain(piece, product))
+    == fleet_sum(snapshot, piece => units_in(piece.state.held, product))
+      + fleet_sum(snapshot, piece => units_in(piece.state.sold, product))
+      + fleet_sum(snapshot, piece => all_sent(piece, product))
+      - fleet_sum(snapshot, piece => all_received(piece, product))
+      - fleet_sum(snapshot, piece => units_in(piece.state.stocked, product))
+}
+
+spec fn all_sent(piece: Piece, product: Str) -> Int {
+  piece.state.sent.values().sum(flow => units_in(flow.units, product))
+}
+
+spec fn all_received(piece: Piece, product: Str) -> Int {
+  piece.state.received.values().sum(flow => units_in(flow.units, product))
+}
+
+proof fn sent_by_link(snapshot: Snapshot, from: Str, product: Str) {
+  require snapshot.pieces.has(from)
+  claim all_sent(snapshot.pieces[from], product)
+    == snapshot.pieces.keys().sum(to => units_sent(snapshot.pieces, from, to, product))
+
+  sum_by_name(
+    snapshot.pieces[from].state.sent,
+    snapshot.pieces.keys(),
+    flow => units_in(flow.units, product),
+  )
+}
+
+proof fn arrived_by_link(snapshot: Snapshot, to: Str, product: Str) {
+  require snapshot.pieces.has(to)
+  claim all_received(snapshot.pieces[to], product) + units_logged(snapshot.pieces[to], product)
+    == snapshot.pieces.keys().sum(from => units_arrived(snapshot.pieces[to], from, product))
+
+  piece = snapshot.pieces[to]
+  sum_by_name(piece.state.received, snapshot.pieces.keys(), flow => units_in(flow.units, product))
+  sum_by_name(piece.logs, snapshot.pieces.keys(), log => units_carried(log.transfers, product))
+}
+
+// A Map can be added up by looking up each name of a list that has all of its keys.
+proof fn sum_by_name<V: Copy>(map: Map<Text, V>, names: [Text], f: fn(V) -> Int) {
+  require every i in 0..names.size {
+    every j in 0..i { names[i] != names[j] }
+  }
+
+  require every name, _ in map { names.has(name) }
+  claim map.values().sum(f)
+    == names.sum(name => if map.get(name) is some(value) { f(value) } else { 0 })
+
+  prove every entry in map.entry_list() {
+    f(entry.value) == names.sum(name => if entry.key == name { f(entry.value) } else { 0 })
+  } by {
+    one_name_matches(names, entry.key, f(entry.value))
+  }
+
+  prove every name in names {
+    (if map.get(name) is some(value) { f(value) } else { 0 })
+      == map.entry_list().sum(entry => if entry.key == name { f(entry.value) } else { 0 })
+  } by {
+    map_sum_without(map.entry_list(), name, entry => if entry.key == name {
+      f(entry.value)
+    } else {
+      0
+    })
+  }
+
+  sum_by_rows_or_columns(
+    map.entry_list(),
+    names,
+    (entry, name) => if entry.key == name { f(entry.value) } else { 0 },
+    entry => f(entry.value),
+    name => if map.get(name) is some(value) { f(value) } else { 0 },
+  )
+}
+
+proof fn one_name_matches(names: [Text], key: Text, units: Int) {
+  require every i in 0..names.size {
+    every j in 0..i { names[i] != names[j] }
+  }
+
+  claim names.sum(name => if key == name { units } else { 0 })
+    == if names.has(key) { units } else { 0 }
+}
