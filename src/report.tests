@@ -1,0 +1,46 @@
+import ./audit { Audit }
+import ./samples { sample_with }
+import ./snapshot { Piece }
+
+fn report_after(change: fn(edit Map<Text, Piece>)) -> Text {
+  sample = sample_with(change)
+  render("r", 2, totals.add_up(sample), Audit(sample).findings())
+}
+
+test "a count that balances" {
+  expect report_after(_ => {}) == """
+    Counted 2 servers in round r.
+
+    product  held  sold  in transit  total  stocked
+    mug         3     0           0      3        3
+    tea        76    12          12    100      100
+
+    No units appeared or vanished.
+
+    """
+}
+
+test "a count in which units appeared and vanished" {
+  report = report_after(pieces => {
+    pieces["west"].state.held["mug"] += 2
+    _ = pieces["west"].logs["east"].transfers.pop()
+  })
+
+  expect report == """
+    Counted 2 servers in round r.
+
+    product  held  sold  in transit  total  stocked
+    mug         5     0           0      5        3
+    tea        76    12           5     93      100
+
+    product  units  what happened
+    mug          2  appeared at west
+    tea          7  vanished on the way from east to west
+
+    """
+}
+
+test "a product's name can't forge a row or drive the terminal" {
+  report = report_after(pieces => pieces["east"].state.held["x\ntea 9\u{1b}[2J"] = 1)
+  expect not report.contains("\ntea 9") and not report.contains("\u{1b}")
+}
