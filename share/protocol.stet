@@ -1,5 +1,11 @@
-// What a regional server tells the command about one round. Each reply is a line of JSON.
+// What the command and a regional server say to each other in one round, as lines of JSON.
 import json { Json }
+
+// The command opens a new connection for each round, and sends only this.
+pub type Request = start(Start)
+pub data Start { round: Text }
+
+pub Request is Json { tag = :member("type") }
 
 pub type Units = Int where 0 <= it
 

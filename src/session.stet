@@ -1,0 +1,84 @@
+// The conversation with one server in one round.
+import cores
+import error
+import json
+import net
+import streams
+import system
+import tasks
+import /share/fleet { Server }
+import /share/protocol { LinkLog, Reply, Request, Start }
+import ./snapshot { Piece }
+
+// Why a server's piece didn't come.
+pub type Trouble =
+  | unreachable(reason: Text)
+  | silent
+  | hung_up
+  | garbled(reason: Text)
+  | gave_up(reason: Text)
+  | no_marker(from: List<Text>)
+  | canceled
+
+// Starts the round at this server, and collects its piece. `timeout` is for each step.
+pub fn collect(server: Server, round: Str, timeout: Duration) -> Piece fails Trouble {
+  connection = tasks.limit_waits(timeout, () => open(server, round)) catch e { fail trouble_of(e) }
+  var lines = streams.LineReader.new(system.no_limit)
+  state = match take next_reply(connection, edit lines, timeout) {
+    :state(first) => first
+    :log(_) => fail Trouble.garbled("a log came before the state")
+    :spoiled(spoiled) => fail Trouble.gave_up(spoiled.reason)
+  }
+
+  // The logs come in any order, as their links' markers arrive.
+  var logs = Map<Text, LinkLog>()
+  while logs.size < state.received.size {
+    reply = next_reply(connection, edit lines, timeout) catch :silent {
+      fail Trouble.no_marker(state.received.keys().filter(from => not logs.has(from)))
+    }
+
+    match take reply {
+      :log(log) => {
+        from = copy log.from
+        if logs.has(from) or not state.received.has(from) {
+          fail Trouble.garbled("a log for the link from {from} wasn't expected")
+        }
+
+        logs[from] = log
+      }
+      :state(_) => fail Trouble.garbled("the state came twice")
+      :spoiled(spoiled) => fail Trouble.gave_up(spoiled.reason)
+    }
+  }
+
+  Piece { state, logs }
+}
+
+fn open(server: Server, round: Str) -> net.Conn {
+  connection = net.connect(server.address.host, server.address.port)
+  connection.add("{json.encode(Request.start(Start { round }))}\n")
+  connection
+}
+
+fn next_reply(connection: net.Conn, edit lines: streams.LineReader, timeout: Duration) -> Reply
+    fails Trouble {
+  has_line = tasks.limit_waits(timeout, () => connection.next_line(edit lines)) catch e {
+    fail trouble_of(e)
+  }
+
+  if not has_line { fail Trouble.hung_up }
+
+  // A long reply is decoded on another core, so that it doesn't use up the other servers' time.
+  line = lines.line()
+  reply = cores.compute(() => json.decode<Reply>(line)) catch e { fail Trouble.garbled("{e}") }
+  reply else fail Trouble.canceled
+}
+
+fn trouble_of(failure: error.Error) -> Trouble {
+  match failure.cause {
+    :timed_out => :silent
+    :gone => :hung_up
+    :stopped => :canceled
+    else => :unreachable("{failure.reason}")
+  }
+}
