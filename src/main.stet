@@ -1,3 +1,4 @@
+import backoff
 import cli
 import io
 import settings
@@ -15,7 +16,10 @@ import ./totals
 data Options {
   fleet: cli.File,          // a JSON object that gives each server's name its HOST:PORT
   timeout: Duration = 10s,  // how long to wait for each reply from a server
+  rounds: Rounds = 5,       // how many rounds to try before giving up
 } where timeout > 0s, "--timeout has to be above zero"
+
+type Rounds = Int where 1 <= it
 
 Options is cli.Cli { fleet as "FLEET" }
 
@@ -36,6 +40,26 @@ fn read_fleet() -> List<Server> {
   }))
 }
 
+// Tries rounds until one is good. The pauses give a server that crashed time to come back.
+fn take_snapshot(servers: [Server], rounds: Rounds, timeout: Duration) -> Snapshot? {
+  claim if result is some(taken) {
+    every server in servers { taken.pieces.has(server.name) }
+  }
+
+  var retries = backoff.Backoff.new(max_attempts: rounds, first_delay: 1s, max_delay: 10s)
+  for number in 1..=rounds {
+    // A random name can't be mistaken for a round of an earlier run, or of another operator's.
+    name = "{uuid.v4(Random.bytes(16))}"
+    return round.run(servers, name, timeout, is_last: number == rounds) catch spoiled {
+      for problem in spoiled.problems { say("round {number}: {problems.describe(problem)}") }
+      if retries.wait() { continue }
+      break
+    }
+  }
+
+  none
+}
+
 fn print_count(snapshot: Snapshot) -> Exit {
   findings = Audit(snapshot).findings()
   text = report.render(snapshot.round, snapshot.pieces.size, totals.add_up(snapshot), findings)
@@ -53,9 +77,7 @@ fn run(options: Options) -> Exit {
     return :bad_input
   }
 
-  id = "{uuid.v4(Random.bytes(16))}"
-  snapshot = round.run(servers, id, options.timeout) catch spoiled {
-    for problem in spoiled.problems { say(problems.describe(problem)) }
+  snapshot = take_snapshot(servers, options.rounds, options.timeout) else {
     say("no count was taken")
     return :no_count
   }

@@ -29,6 +29,7 @@ fn play(connection: net.Conn, name: Str, act: Act) {
   var lines = streams.LineReader.new(1000)
   if not connection.next_line(edit lines) { return }
   :start(start) = json.decode<Request>(lines.line())
+  Console.print(start.round)
 
   var piece = copy sample_pieces(if act is :stale { "old" } else { start.round })[name]
   if act is :leak { piece.state.held["tea"] -= 1 }
@@ -74,7 +75,7 @@ fn with_tool(scene: fn()) {
 }
 
 // A server with no acts is down.
-fn count_with(east: Str, west: Str, options: Str = "") -> CommandResult {
+fn count_with(east: Str, west: Str, rounds: Int = 1) -> CommandResult {
   for (name, acts) in [("east", east), ("west", west)] {
     machine = host(name)
     if not acts.is_empty() {
@@ -83,11 +84,11 @@ fn count_with(east: Str, west: Str, options: Str = "") -> CommandResult {
   }
 
   wait(100ms)
-  run_command("fleet {options}")
+  run_command("fleet --rounds {rounds}")
 }
 
 fn no_count(problems: [Str]) -> CommandResult {
-  lines = problems.map(problem => "stockcount: {problem}\n").join("")
+  lines = problems.map(problem => "stockcount: round 1: {problem}\n").join("")
   CommandResult { exit_code: 3, stderr: "{lines}stockcount: no count was taken\n" }
 }
 
@@ -146,6 +147,41 @@ test "a spoiled round says what went wrong, and gives no numbers" with scenarios
   })
 }
 
+// East's piece of the spoiled round is a unit short, so the count would show it if it were kept.
+test "a spoiled round is started again, and nothing of it is kept" with scenarios {
+  failure = each(Failure.all.filter(kind => kind is not :down))
+  with_tool(() => {
+    count = count_with("leak ok", "{failure.act} ok", rounds: 2)
+    expect count.exit_code == 0 and count.stdout.cut('\n').1 == balanced
+    expect count.stderr == "stockcount: round 1: {failure.problem}\n"
+  })
+}
+
+test "a crash ends a round without waiting for the other servers" with scenarios {
+  with_tool(() => {
+    began = Clock.monotonic()
+    count = count_with("hang ok", "crash ok", rounds: 2)
+    expect count.exit_code == 0 and not count.stderr.contains("east")
+    expect Clock.monotonic() - began < 2s
+  })
+}
+
+test "each round has a new name, and the last one names every missing server" with scenarios {
+  with_tool(() => {
+    east = host("east").start_command("east hang hang hang hang", program: "scripted")
+    count = count_with("", "stall stall crash", rounds: 3)
+    expect count.exit_code == 3 and count.stdout == ""
+    expect count.stderr.ends_with("""
+      stockcount: round 3: east is missing: it didn't answer in time
+      stockcount: round 3: west is missing: it hung up before its piece was complete
+      stockcount: no count was taken
+
+      """)
+    names = east.stdout().lines().map(line => "{line}")
+    expect names.size == 3 and Set.of(names).size == 3
+  })
+}
+
 test "every missing server is named, but not one that's only waiting for them" with scenarios {
   (west, named) = each(("", ["west is missing: connection refused"]), ("stall", List<Text>()))
   with_tool(() => {
@@ -170,6 +206,7 @@ test "a bad fleet file or option is refused" with scenarios {
       expect refusal.exit_code == 2 and refusal.stdout == "" and refusal.stderr != ""
     }
 
+    expect run_command("fleet --rounds 0").exit_code == 2
     expect run_command("absent").exit_code == 2
     expect run_command("fleet --timeout 0s").exit_code == 2
   })

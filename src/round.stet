@@ -10,7 +10,10 @@ pub data Spoiled { problems: List<Problem> }
 
 type Outcome = piece(Piece) | trouble(Trouble)
 
-pub fn run(servers: [Server], round: Str, timeout: Duration) -> Snapshot fails Spoiled {
+// Unless the round `is_last`, it's dropped at the first trouble, so that the next can start. The
+// last one hears every server out, so that all the missing ones are named.
+pub fn run(servers: [Server], round: Str, timeout: Duration, is_last: Bool) -> Snapshot
+    fails Spoiled {
   claim if succeeds { result.round == round }
   claim if succeeds {
     every server in servers { result.pieces.has(server.name) }
@@ -18,6 +21,7 @@ pub fn run(servers: [Server], round: Str, timeout: Duration) -> Snapshot fails S
 
   outcomes = tasks.map(servers, server => {
     Outcome.piece(session.collect(server, round, timeout)) catch trouble {
+      if not is_last { tasks.cancel_siblings() }
       Outcome.trouble(trouble)
     }
   })
@@ -26,6 +30,7 @@ pub fn run(servers: [Server], round: Str, timeout: Duration) -> Snapshot fails S
   for index, outcome in take outcomes {
     match take outcome {
       :piece(piece) => pieces[servers[index].name] = piece
+      :trouble(:canceled) => {}  // Another server's trouble ended the round.
       :trouble(trouble) => troubles[servers[index].name] = trouble
     }
   }

@@ -19,8 +19,8 @@ expect_text() {
 }
 
 echo "{\"east\": \"127.0.0.1:$PORT\"}" > fleet.json
-expect_exit 3 "$PROGRAM" fleet.json
-expect_text err 'east is missing: connection refused'
+expect_exit 3 "$PROGRAM" fleet.json --rounds 2
+expect_text err 'round 2: east is missing: connection refused'
 test ! -s out
 
 expect_exit 2 "$PROGRAM" missing
