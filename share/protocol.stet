@@ -31,7 +31,9 @@ pub data State {
 }
 
 // The transfers that arrived on one link after the state was recorded, and before the marker.
-pub data LinkLog { round: Text, from: Text, transfers: List<Transfer> }
+// `last_sent` comes from the marker. It's the sender's `last` for the link when it joined the
+// round.
+pub data LinkLog { round: Text, from: Text, last_sent: Int, transfers: List<Transfer> }
 
 // A server sends its state, and then a log for each link in `received`. It sends `spoiled` in place
 // of any of those if it can't finish the round.

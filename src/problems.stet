@@ -32,6 +32,7 @@ fn describe_misfit(misfit: Misfit) -> Text {
     :wrong_round(server) => "{server} sent a piece of another round"
     :one_ended(link) => "only one end knows of {name_of(link)}"
     :no_log(link) => "there's no log for {name_of(link)}"
+    :wrong_marker(link) => "the marker on {name_of(link)} doesn't match its sender's state"
     :received_before_sent(Link { from, to }, number, last_sent) =>
       "{to} received transfer {number} from {from}, which had only sent {last_sent}"
     :out_of_order(link, number) =>

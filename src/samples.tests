@@ -30,6 +30,7 @@ pub fn sample_pieces(round: Str = "r") -> Map<Text, Piece> {
   log = LinkLog {
     round,
     from: "east",
+    last_sent: 3,
     transfers: [
       Transfer { number: 2, product: "tea", units: 5 },
       Transfer { number: 3, product: "tea", units: 7 },

@@ -13,6 +13,7 @@ pub type Misfit =
   | wrong_round(server: Text)
   | one_ended(Link)
   | no_log(Link)
+  | wrong_marker(Link)
   | received_before_sent(Link, number: Int, last_sent: Int)
   | out_of_order(Link, number: Int)
 
@@ -37,7 +38,7 @@ spec fn link_fits(pieces: Map<Text, Piece>, from: Str, to: Str) -> Bool {
   sent = sender.state.sent.get(to) else return false
   received = receiver.state.received.get(from) else return false
   log = receiver.logs.get(from) else return false
-  crosses_the_cut(log.transfers, received.last, sent.last)
+  log.last_sent == sent.last and crosses_the_cut(log.transfers, received.last, sent.last)
 }
 
 spec fn piece_fits(round: Str, pieces: Map<Text, Piece>, server: Str, piece: Piece) -> Bool {
@@ -115,4 +116,8 @@ fn check_link(pieces: Map<Text, Piece>, from: Str, to: Str) {
     if number <= previous { fail Misfit.out_of_order(link, number) }
     previous = number
   }
+
+  // A sender that crashed may have joined the round twice. What it sent between its first marker
+  // and its second state isn't in the log, and would seem to have vanished.
+  if log.last_sent != sent.last { fail Misfit.wrong_marker(link) }
 }

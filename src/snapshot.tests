@@ -31,6 +31,10 @@ test "a transfer that would be counted twice is rejected" {
     == :out_of_order(link, 2)
 }
 
+test "a state that was recorded again after its marker left is rejected" {
+  expect misfit_after(pieces => pieces["east"].state.sent["west"].last = 4) == :wrong_marker(link)
+}
+
 test "a lost transfer is left for the count to report" {
   expect misfit_after(pieces => _ = pieces["west"].logs["east"].transfers.remove(0)) is none
 }
