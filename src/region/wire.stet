@@ -1,0 +1,83 @@
+// A stand-in server's connections, to its peers and from the command that counts.
+import error
+import json { Json }
+import net
+import streams
+import system
+import tasks
+import /share/fleet { Server }
+import /share/protocol { Reply, Spoiled, Start }
+import ./books { Message }
+import ./shop { Shop, changed }
+
+const confirm_timeout = 5s
+const reconnect_delay = 200ms
+
+// A connection's first line. After `link`, each line is a list of messages, and is confirmed.
+type Greeting = start(Start) | link(Sender)
+data Sender { from: Text }
+
+Greeting is Json { tag = :member("type") }
+
+// Keeps a peer's outbox flowing, and reconnects whenever that fails.
+pub fn keep_sending(name: Str, peer: Server) {
+  loop {
+    send_outbox(name, peer) catch _ {}  // What wasn't confirmed is still there to send again.
+    if tasks.sleep(reconnect_delay) is not :woke { return }
+  }
+}
+
+fn send_outbox(name: Str, peer: Server) {
+  connection = net.connect(peer.address.host, peer.address.port)
+  connection.add("{json.encode(Greeting.link(Sender { from: name }))}\n")
+  var lines = streams.LineReader.new(system.no_limit)
+  while changed.wait_until(forever, () => not Shop.outbox(peer.name).is_empty()) {
+    batch = Shop.outbox(peer.name)
+    shop.wait_until_saved()
+    connection.add("{json.encode(batch)}\n")
+    if not tasks.limit_waits(confirm_timeout, () => connection.next_line(edit lines)) { return }
+    Shop.confirm(peer.name, batch.size)
+  }
+}
+
+pub fn answer(connection: net.Conn, peers: [Server]) {
+  var lines = streams.LineReader.new(system.no_limit)
+  if not connection.next_line(edit lines) { return }
+
+  match json.decode<Greeting>(lines.line()) {
+    :start(start) => report_round(connection, start.round)
+    :link(Sender { from }) => {
+      error.check(peers.any(peer => peer.name == from), "that server isn't in the fleet")
+      while connection.next_line(edit lines) {
+        Shop.deliver(from, json.decode<List<Message>>(lines.line()), Clock.now())
+        shop.wait_until_saved()
+        connection.add("ok\n")
+      }
+    }
+  }
+}
+
+// The round is dropped once it has been reported, or as soon as the command stops waiting for it.
+unique type Reporting { round: Text } cleanup Shop.drop(round)
+
+fn report_round(connection: net.Conn, round: Str) {
+  _reporting = Reporting { round }
+  Net.cancel_on_close(connection, true)
+
+  state = Shop.join(round, Clock.now()) else return give_up(connection)
+  link_count = state.received.size
+  send(connection, :state(state))
+  for index in 0..link_count {
+    _ = changed.wait_until(forever, () => {
+      Shop.closed_log(round, index) is not none or not Shop.has_round(round)
+    })
+
+    send(connection, :log(Shop.closed_log(round, index) else return give_up(connection)))
+  }
+}
+
+fn give_up(connection: net.Conn) {
+  send(connection, :spoiled(Spoiled { reason: "it was dropped" }))
+}
+
+fn send(connection: net.Conn, reply: Reply) { connection.add("{json.encode(reply)}\n") }
