@@ -1,6 +1,8 @@
 // Runs the real command against three stand-in servers, on simulated machines, during their sale.
+import json
 import tasks
 import server/scenarios { CommandResult, heal_network, host, partition, run_command, wait }
+import /share/protocol
 import ./main
 import ./region/main as region
 
@@ -47,5 +49,92 @@ test "counts that overlap are each true" with scenarios {
     for count in tasks.map_index(4, _ => run_command("fleet --rounds 1")) {
       expect_true_count(count)
     }
+  })
+}
+
+test "the sale goes on while a count waits for a slow server" with scenarios {
+  with_sale(() => {
+    (count, _, (early, late)) = tasks.all(
+      () => run_command("fleet --rounds 1"),
+      () => host("west").pause(3s),
+      () => (sold_at_east_after(500ms), sold_at_east_after(2s)),
+    )
+
+    expect_true_count(count)
+    expect early != late
+  })
+}
+
+fn sold_at_east_after(time: Duration) -> protocol.Counts {
+  wait(time)
+  saved = host("east").read_file("books/books.json") else panic("east has saved its books")
+  json.parse(saved).at("sold").decode<protocol.Counts>()
+}
+
+test "transfers that are held up on a link are counted as in transit" with scenarios {
+  with_sale(() => {
+    host("east").block_traffic_to(host("west"))
+    wait(1s)
+    (count, _) = tasks.all(
+      () => run_command("fleet --rounds 1"),
+      () => {
+        wait(1s)
+        heal_network()
+      },
+    )
+    expect_true_count(count)
+    expect row(count, "tea")[2] + row(count, "mug")[2] > 0
+  })
+}
+
+test "a round that a power cut spoils is started again" with scenarios {
+  with_sale(() => {
+    host("east").block_traffic_to(host("west"))  // This keeps the first round open.
+
+    // `power_loss` doesn't return while a command is running, so the restart has its own task.
+    (count, _, _) = tasks.all(
+      () => run_command("fleet"),
+      () => {
+        wait(500ms)
+        host("west").power_loss()
+      },
+      () => {
+        wait(1500ms)
+        heal_network()
+        host("west").start()
+      },
+    )
+
+    expect_true_count(count)
+    expect count.stderr.starts_with("stockcount: round 1: ") and count.stderr.contains("west")
+  })
+}
+
+test "a server that stays down is named, and the others aren't blamed" with scenarios {
+  with_sale(() => {
+    host("north").kill()
+    expect run_command("fleet --rounds 1 --timeout 1s") == CommandResult {
+      exit_code: 3,
+      stderr: "stockcount: round 1: north is missing: connection refused\n"
+        + "stockcount: no count was taken\n",
+    }
+  })
+}
+
+test "whatever fails, a count is true or isn't given, and the next one is true" with scenarios {
+  set_time_limit(120s)
+  with_sale(() => {
+    count = simulate(() => run_command("fleet --rounds 2 --timeout 1s"))
+    if count.stderr.contains("the report is incomplete") {
+      expect count.exit_code == 4
+    } else if count.stderr.contains(`"fleet" can't be read`) {
+      expect count.exit_code == 2 and count.stdout == ""
+    } else if count.stderr.ends_with("no count was taken\n") {
+      expect count.exit_code == 3 and count.stdout == ""
+    } else if count.exit_code is not 137 | 143 {  // The faults may kill or stop the command itself.
+      expect_true_count(count)
+    }
+
+    expect_true_count(run_command("fleet"))
   })
 }
