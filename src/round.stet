@@ -47,7 +47,7 @@ pub fn run(servers: [Server], round: Str, timeout: Duration, is_last: Bool) -> S
 fn missing_servers(troubles: Map<Text, Trouble>) -> List<Problem> {
   var problems = List<Problem>()
   for server, trouble in troubles {
-    if trouble is :no_marker(senders) and senders.all(sender => is_down(troubles, sender)) {
+    if trouble is :no_logs(senders) and senders.all(sender => is_down(troubles, sender)) {
       continue
     }
 
@@ -58,7 +58,7 @@ fn missing_servers(troubles: Map<Text, Trouble>) -> List<Problem> {
 }
 
 fn is_down(troubles: Map<Text, Trouble>, server: Str) -> Bool {
-  troubles.get(server) is some(trouble) and trouble is not :no_marker(_)
+  troubles.get(server) is some(trouble) and trouble is not :no_logs(_)
 }
 
 fn unlisted_servers(names: [Text], pieces: Map<Text, Piece>) -> List<Problem> {

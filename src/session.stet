@@ -17,7 +17,7 @@ pub type Trouble =
   | hung_up
   | garbled(reason: Text)
   | gave_up(reason: Text)
-  | no_marker(from: List<Text>)
+  | no_logs(from: List<Text>)
   | canceled
 
 // Starts the round at this server, and collects its piece. `timeout` is for each step.
@@ -34,7 +34,7 @@ pub fn collect(server: Server, round: Str, timeout: Duration) -> Piece fails Tro
   var logs = Map<Text, LinkLog>()
   while logs.size < state.received.size {
     reply = next_reply(connection, edit lines, timeout) catch :silent {
-      fail Trouble.no_marker(state.received.keys().filter(from => not logs.has(from)))
+      fail Trouble.no_logs(state.received.keys().filter(from => not logs.has(from)))
     }
 
     match take reply {
