@@ -18,3 +18,17 @@
 6. Units that appeared or vanished are reported at the server or link where it happened, even if
    they cancel out, and nothing is reported where the books balance.
 7. The sale doesn't pause for a count.
+
+## Other rules
+- A product's total includes its sold units, so it equals what was stocked if nothing went astray.
+- A transfer that was sent before a marker but never arrived has vanished on its link. It doesn't
+  spoil the round.
+- A server that has a link to the fleet but isn't in the fleet file is missing.
+- A round is dropped at its first trouble, so its messages may name only that server. The last round
+  waits for all of them, and names every one that didn't answer. A rejection gives only the first
+  misfit.
+- The pause between rounds starts at up to a second, and doubles to at most ten.
+- A count in a reply is a whole number from 0 to 2^63 - 1. Any other spoils the round.
+- Names of products and servers are compared exactly, so "Tea" and "tea" are two products.
+- The stand-in server uses `--stock` only at its first start, refuses saved books if the fleet's
+  names have changed, and drops a round that's still uncollected after ten minutes.
