@@ -17,7 +17,6 @@ pub proof fn every_unit_is_explained(snapshot: Snapshot, product: Str) {
       + fleet_sum(snapshot, piece => server_gain(piece, product))
       + gains_on_links(snapshot.pieces, product)
 
-  gains_at_servers(snapshot, product)
   links_add_up(snapshot, product)
 }
 
@@ -66,17 +65,6 @@ proof fn links_add_up(snapshot: Snapshot, product: Str) {
 
 proof fn sum_by_key(pieces: Map<Text, Piece>, f: fn(Piece) -> Int) {
   claim pieces.values().sum(f) == pieces.keys().sum(name => f(pieces[name]))
-
-  sum_by_name(pieces, pieces.keys(), f)
-}
-
-proof fn gains_at_servers(snapshot: Snapshot, product: Str) {
-  claim fleet_sum(snapshot, piece => server_gain(piece, product))
-    == fleet_sum(snapshot, piece => units_in(piece.state.held, product))
-      + fleet_sum(snapshot, piece => units_in(piece.state.sold, product))
-      + fleet_sum(snapshot, piece => all_sent(piece, product))
-      - fleet_sum(snapshot, piece => all_received(piece, product))
-      - fleet_sum(snapshot, piece => units_in(piece.state.stocked, product))
 }
 
 spec fn all_sent(piece: Piece, product: Str) -> Int {
@@ -119,23 +107,6 @@ proof fn sum_by_name<V: Copy>(map: Map<Text, V>, names: [Text], f: fn(V) -> Int)
   claim map.values().sum(f)
     == names.sum(name => if map.get(name) is some(value) { f(value) } else { 0 })
 
-  prove every entry in map.entry_list() {
-    f(entry.value) == names.sum(name => if entry.key == name { f(entry.value) } else { 0 })
-  } by {
-    one_name_matches(names, entry.key, f(entry.value))
-  }
-
-  prove every name in names {
-    (if map.get(name) is some(value) { f(value) } else { 0 })
-      == map.entry_list().sum(entry => if entry.key == name { f(entry.value) } else { 0 })
-  } by {
-    map_sum_without(map.entry_list(), name, entry => if entry.key == name {
-      f(entry.value)
-    } else {
-      0
-    })
-  }
-
   sum_by_rows_or_columns(
     map.entry_list(),
     names,
@@ -143,13 +114,4 @@ proof fn sum_by_name<V: Copy>(map: Map<Text, V>, names: [Text], f: fn(V) -> Int)
     entry => f(entry.value),
     name => if map.get(name) is some(value) { f(value) } else { 0 },
   )
-}
-
-proof fn one_name_matches(names: [Text], key: Text, units: Int) {
-  require every i in 0..names.size {
-    every j in 0..i { names[i] != names[j] }
-  }
-
-  claim names.sum(name => if key == name { units } else { 0 })
-    == if names.has(key) { units } else { 0 }
 }
