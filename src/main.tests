@@ -198,6 +198,27 @@ test "a server that the fleet file leaves out is named" with scenarios {
   })
 }
 
+test "servers that can't be reached are all named" with scenarios {
+  with_tool(() => {
+    write_file("two", `{"east": "127.0.0.1:1", "west": "127.0.0.1:2"}`)
+    expect run_command("two --rounds 1 --timeout 1s")
+      == no_count(["east is missing: connection refused", "west is missing: connection refused"])
+
+    write_file("one", `{"north": "127.0.0.1:1"}`)
+    count = run_command("one --rounds 2 --timeout 1s")
+    expect count.exit_code == 3 and count.stdout == ""
+    expect count.stderr.contains("round 2: north is missing")
+  })
+}
+
+test "an empty fleet is refused" with scenarios {
+  with_tool(() => {
+    write_file("fleet", `{}`)
+    refusal = run_command("fleet")
+    expect refusal.exit_code == 2 and refusal.stdout == "" and refusal.stderr.contains("no servers")
+  })
+}
+
 test "a bad fleet file or option is refused" with scenarios {
   with_tool(() => {
     for fleet in ["", `{}`, `{"a": "nowhere"}`, `{"": "a:1"}`, `{"a": "a:1", "a": "b:1"}`] {

@@ -1,7 +1,7 @@
 // Runs the real command against three stand-in servers, on simulated machines, during their sale.
 import json
 import tasks
-import server/scenarios { CommandResult, heal_network, host, partition, run_command, wait }
+import server/scenarios { CommandResult, heal_network, host, run_command, wait, write_file }
 import /share/protocol
 import ./main
 import ./region/main as region
@@ -118,6 +118,56 @@ test "a server that stays down is named, and the others aren't blamed" with scen
       stderr: "stockcount: round 1: north is missing: connection refused\n"
         + "stockcount: no count was taken\n",
     }
+  })
+}
+
+fn count_only(listed: [Str], rounds: Int = 1) -> CommandResult {
+  write_file("fleet", json.encode(Map.of(listed, name => ("{name}", "{name}:7000"))))
+  run_command("fleet --rounds {rounds} --timeout 1s")
+}
+
+fn no_count(lines: [Str]) -> CommandResult {
+  problems = lines.map(line => "stockcount: {line}\n").join("")
+  CommandResult { exit_code: 3, stderr: "{problems}stockcount: no count was taken\n" }
+}
+
+const left_out = "is missing: it has links to the fleet, but isn't in the fleet file"
+
+test "a server that's left out is named in every round, up or down" with scenarios {
+  is_stopped = each(true, false)
+  with_sale(() => {
+    if is_stopped { host("north").kill() }
+    expect count_only(["east", "west"]) == no_count(["round 1: north {left_out}"])
+    expect count_only(["east", "west"], rounds: 3) == no_count([
+      "round 1: north {left_out}",
+      "round 2: north {left_out}",
+      "round 3: north {left_out}",
+    ])
+  })
+}
+
+test "a server that's left out is named after a listed one" with scenarios {
+  with_sale(() => {
+    host("west").kill()
+    host("north").kill()
+    expect count_only(["east", "west"])
+      == no_count(["round 1: west is missing: connection refused", "round 1: north {left_out}"])
+  })
+}
+
+test "a server that waits for one that's left out still shows who else is" with scenarios {
+  with_sale(() => {
+    host("north").kill()
+    expect count_only(["east"])
+      == no_count(["round 1: west {left_out}", "round 1: north {left_out}"])
+  })
+}
+
+test "a server that waits for one that answered is named" with scenarios {
+  with_sale(() => {
+    host("east").block_traffic_to(host("west"))
+    expect count_only(["east", "west", "north"])
+      == no_count(["round 1: west is missing: no log came in time for what it gets from east"])
   })
 }
 
