@@ -1,0 +1,190 @@
+// Runs the real command against drawn fleets, and checks who it calls missing.
+import io
+import json { Json }
+import net
+import streams
+import tasks
+import server/scenarios { host, run_command, wait }
+import /share/protocol { Flow, LinkLog, Reply, Request, Spoiled, State }
+import ./main
+
+type Name = east | west | north | south
+
+// What a server does in every round. A sound one sends a log for each marker that reaches it.
+table Conduct | gives_state: Bool | trouble: Str {
+  sound       | true              | ""
+  down        | false             | "connection refused"
+  silent      | false             | "it didn't answer in time"
+  hangs_up    | true              | "it hung up before its piece was complete"
+  gives_up    | true              | "it gave up the round (busy)"
+  repeats     | true              | "its reply made no sense (the state came twice)"
+}
+
+type Wire = open | blocked | absent
+
+// `wires` has the link that comes to this server from each of the others.
+data Node { conduct: Conduct, is_left_out: Bool, is_slow_to_reply: Bool, wires: [Wire; 4] }
+data Plan { nodes: [Node; 4] }
+
+Plan is Json
+
+// Less than the timeout, so a slow server is still in time.
+const lag = 600ms
+
+fn Plan.node(self, name: Name) -> Node { @nodes[Int(name)] }
+
+fn Plan.wire(self, from: Name, to: Name) -> Wire {
+  if from == to { :absent } else { @node(to).wires[Int(from)] }
+}
+
+fn Plan.senders(self, to: Name) -> List<Name> {
+  Name.all.filter(from => @wire(from, to) is not :absent)
+}
+
+fn Plan.receivers(self, from: Name) -> List<Name> {
+  Name.all.filter(to => @wire(from, to) is not :absent)
+}
+
+// The senders whose markers never reach this server.
+fn Plan.awaited(self, to: Name) -> List<Name> {
+  @senders(to).filter(from => @wire(from, to) is :blocked or not @node(from).conduct.gives_state)
+}
+
+fn Plan.listed(self) -> List<Name> { Name.all.filter(name => not @node(name).is_left_out) }
+
+fn unused_links(peers: [Name]) -> Map<Text, Flow> {
+  Map.of(peers, peer => ("{peer.name}", Flow { last: 0, units: Map() }))
+}
+
+fn Plan.replies(self, name: Name, round: Str) -> List<Reply> {
+  state = Reply.state(State {
+    round,
+    server: name.name,
+    stocked: Map(),
+    held: Map(),
+    sold: Map(),
+    sent: unused_links(@receivers(name)),
+    received: unused_links(@senders(name)),
+  })
+
+  logs = @senders(name).filter(from => not @awaited(name).has(from)).map(from => {
+    Reply.log(LinkLog { round, from: from.name, last_sent: 0, transfers: [] })
+  })
+
+  match @node(name).conduct {
+    :sound => [state] + logs
+    :down | :silent => []
+    :hangs_up => [state]
+    :gives_up => [state, :spoiled(Spoiled { reason: "busy" })]
+    :repeats => [state, state]
+  }
+}
+
+fn Plan.play(self, name: Name, connection: net.Conn) {
+  var lines = streams.LineReader.new(1000)
+  if not connection.next_line(edit lines) { return }
+  :start(start) = json.decode<Request>(lines.line())
+
+  if @node(name).is_slow_to_reply { _ = tasks.sleep(lag) }
+  for reply in @replies(name, start.round) { connection.add("{json.encode(reply)}\n") }
+  if @node(name).conduct is not :hangs_up { _ = Net.wait_for_close(connection) }
+}
+
+fn planned_server() -> u8 {
+  name = Name.from_name(Env.args()[0]) else panic("no such server")
+  plan = json.decode<Plan>(io.read("plan")) catch e { panic("{e}") }
+  listener = net.listen("0.0.0.0", 7000) catch e { panic("{e}") }
+  _ = tasks.workers(
+    () => listener.next_client(),
+    connection => {
+      plan.play(name, connection) catch _ {}  // The command may hang up at any time.
+    },
+  )
+  0
+}
+
+// The rest of the model says what the command should print, from the rules in README.md.
+
+// A server with no incoming link has given its whole piece with its state, whatever it does next.
+fn Plan.is_at_fault(self, name: Name) -> Bool {
+  conduct = @node(name).conduct
+  conduct is not :sound and not (conduct.gives_state and @senders(name).is_empty())
+}
+
+fn Plan.line_for_listed(self, name: Name) -> Text? {
+  if @is_at_fault(name) {
+    return "{name.name} is missing: {@node(name).conduct.trouble}"
+  }
+
+  awaited = @awaited(name)
+  if awaited.all(from => @node(from).is_left_out or @is_at_fault(from)) { return none }
+  senders = awaited.map(from => from.name).join(", ")
+  "{name.name} is missing: no log came in time for what it gets from {senders}"
+}
+
+fn Plan.left_out_lines(self, heard: [Name]) -> List<Text> {
+  linked = Set.of(heard.flat_map(name => @receivers(name) + @senders(name))).keys()
+  linked.filter(name => @node(name).is_left_out).map(name => {
+    "{name.name} is missing: it has links to the fleet, but isn't in the fleet file"
+  })
+}
+
+fn Plan.answering(self) -> List<Name> { @listed().filter(name => @node(name).conduct.gives_state) }
+
+fn Plan.reply_time(self, name: Name) -> Duration {
+  node = @node(name)
+  if node.is_slow_to_reply and node.conduct is not :down { lag } else { 0s }
+}
+
+// The servers whose states come before any trouble can end a round.
+fn Plan.heard_early(self) -> List<Name> {
+  spoilers = @listed().filter(name => @is_at_fault(name) and @node(name).conduct is not :silent)
+  first_trouble = spoilers.map(name => @reply_time(name)).min() else 1s
+  @answering().filter(name => @reply_time(name) < first_trouble)
+}
+
+fn lines_of_round(stderr: Str, round: Int) -> List<Text> {
+  stderr.lines()
+    .filter_map(line => line.strip_prefix("stockcount: round {round}: "))
+    .map(line => "{line}")
+}
+
+fn expect_right_names(plan: Plan) {
+  fleet = json.encode(Map.of(plan.listed(), name => ("{name.name}", "{name.name}:7000")))
+  scenarios.run(
+    main.main,
+    autostart: false,
+    files: [("fleet", fleet)],
+    other_programs: _ => planned_server(),
+    () => {
+      for name in Name.all {
+        machine = host(name.name)
+        machine.write_file("plan", json.encode(plan))
+        if plan.node(name).conduct is not :down {
+          _ = machine.start_command(name.name, program: "planned")
+        }
+      }
+
+      wait(100ms)
+      count = run_command("fleet --rounds 2 --timeout 1s")
+      due = plan.listed().filter_map(name => plan.line_for_listed(name))
+        + plan.left_out_lines(plan.answering())
+      expect lines_of_round(count.stderr, 2) == due
+
+      // An earlier round may end before it knows all of that, but says nothing else.
+      early = lines_of_round(count.stderr, 1)
+      expect early.all(line => due.has(line)) and Set.of(early).size == early.size
+      expect early.is_empty() == due.is_empty()
+      expect plan.left_out_lines(plan.heard_early()).all(line => early.has(line))
+
+      expect count.exit_code
+        == if plan.listed().is_empty() { 2 } else if due.is_empty() { 0 } else { 3 }
+      expect count.stdout.is_empty() == (count.exit_code != 0)
+    },
+  )
+}
+
+test "in any fleet, the servers that are missing are named, and no others" (plan: Plan)
+    with scenarios {
+  expect_right_names(plan)
+}
