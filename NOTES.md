@@ -1,29 +1,34 @@
 # Notes
 
 ## Open questions
-- **What do the marketplace's servers speak?** SPEC.md gives no protocol, so this project defines
-  one. Real servers have to speak it, or sit behind something that does.
-- **What should there be?** To say that units appeared or vanished takes a baseline. Each server
-  reports how many units it has ever been stocked with, and that figure is believed.
-- **Should the servers that did answer be added up when one is missing?** They aren't. A unit can
-  pass through the missing server and be counted on both sides of it, and nothing would show that.
-  So even "at least this many" would be a guess.
+- **Is a server that gave its state, but not all its logs, one that "answered" or one that's
+  "missing"?** It's taken to have answered, so a server that waits for its marker is named too.
+  Otherwise two servers with a blocked link each way would excuse each other, and nobody would be
+  named. The price is that a server which freezes just after giving its state can get its healthy
+  peers named along with it.
 
 ## Rules that must always hold
 1. Every unit is counted once, as held, sold or in transit.
 2. Pieces from different rounds are never combined.
 3. A round that shows a message received but not yet sent is rejected.
-4. A missing server is named, and its stock is never guessed.
+4. The last round names every missing server, whether or not the fleet file lists it. A missing
+   server's stock is never guessed, so no numbers are printed while one is missing.
 5. A round that's spoiled by a crash is started again, and nothing of it is kept.
 6. Units that appeared or vanished are reported at the server or link where it happened, even if
    they cancel out, and nothing is reported where the books balance.
 7. The sale doesn't pause for a count.
+8. No server is called missing only because it waits for a missing one.
 
 ## Other rules
 - A product's total includes its sold units, so it equals what was stocked if nothing went astray.
 - A transfer that was sent before a marker but never arrived has vanished on its link. It doesn't
   spoil the round.
-- A server that has a link to the fleet but isn't in the fleet file is missing.
+- The baseline is each server's own stocked figure, which is believed.
+- A server that the fleet file leaves out is missing, up or down, if a state given in that round lists
+  a link to or from it, even if the rest of that piece never came. It's named once in a round, after
+  any listed servers.
+- A server that gave its state, and waits only for the markers of missing servers, isn't named in any
+  round. One that also waits for a server that answered is named, with all that it waits for.
 - A round is dropped at its first trouble, so its messages may name only that server. The last round
   waits for all of them, and names every one that didn't answer. A rejection gives only the first
   misfit.

@@ -1,6 +1,7 @@
 // Runs one round at all the servers at once.
 import tasks
 import /share/fleet { Server }
+import /share/protocol { State }
 import ./session { Trouble }
 import ./snapshot { Misfit, Piece, Snapshot }
 
@@ -9,6 +10,18 @@ pub type Problem = missing(server: Text, Trouble) | unlisted(server: Text) | rej
 pub data Spoiled { problems: List<Problem> }
 
 type Outcome = piece(Piece) | trouble(Trouble)
+
+// Each server that has given its state in this round, with the other ends of its links.
+type Peers = Map<Text, List<Text>>
+type StatesHeard { peers: Peers = Map() }
+
+shared port Heard = StatesHeard { record, so_far }
+
+fn StatesHeard.record(edit self, server: Str, state: State) {
+  @peers[server] = state.sent.keys() + state.received.keys()
+}
+
+fn StatesHeard.so_far(self) -> Peers { @peers }
 
 // Unless the round `is_last`, it's dropped at the first trouble, so that the next can start. The
 // last one hears every server out, so that all the missing ones are named.
@@ -19,12 +32,9 @@ pub fn run(servers: [Server], round: Str, timeout: Duration, is_last: Bool) -> S
     every server in servers { result.pieces.has(server.name) }
   }
 
-  outcomes = tasks.map(servers, server => {
-    Outcome.piece(session.collect(server, round, timeout)) catch trouble {
-      if not is_last { tasks.cancel_siblings() }
-      Outcome.trouble(trouble)
-    }
-  })
+  (outcomes, peers) = with Heard = StatesHeard {} {
+    (tasks.map(servers, server => ask(server, round, timeout, is_last)), Heard.so_far())
+  }
 
   var pieces = Map<Text, Piece>(), troubles = Map<Text, Trouble>()
   for index, outcome in take outcomes {
@@ -36,18 +46,33 @@ pub fn run(servers: [Server], round: Str, timeout: Duration, is_last: Bool) -> S
   }
 
   names = servers.map(server => server.name)
-  problems = missing_servers(troubles) + unlisted_servers(names, pieces)
+  problems = missing_servers(names, troubles) + unlisted_servers(names, peers)
   if not problems.is_empty() { fail Spoiled { problems } }
   snapshot.assemble(round, names, pieces) catch misfit {
     fail Spoiled { problems: [:rejected(misfit)] }
   }
 }
 
-// When one server is down, the others all wait for its marker. They aren't blamed for that.
-fn missing_servers(troubles: Map<Text, Trouble>) -> List<Problem> {
+fn ask(server: Server, round: Str, timeout: Duration, is_last: Bool) -> Outcome {
+  piece = session.collect(
+    server,
+    round,
+    timeout,
+    state => Heard.record(server.name, state),
+  ) catch trouble {
+    if not is_last { tasks.cancel_siblings() }
+    return :trouble(trouble)
+  }
+
+  :piece(piece)
+}
+
+// When one server is missing, the others all wait for its marker. They aren't blamed for that.
+fn missing_servers(names: [Text], troubles: Map<Text, Trouble>) -> List<Problem> {
   var problems = List<Problem>()
   for server, trouble in troubles {
-    if trouble is :no_logs(senders) and senders.all(sender => is_down(troubles, sender)) {
+    if trouble is :no_logs(senders)
+        and senders.all(sender => not names.has(sender) or is_down(troubles, sender)) {
       continue
     }
 
@@ -61,11 +86,11 @@ fn is_down(troubles: Map<Text, Trouble>, server: Str) -> Bool {
   troubles.get(server) is some(trouble) and trouble is not :no_logs(_)
 }
 
-fn unlisted_servers(names: [Text], pieces: Map<Text, Piece>) -> List<Problem> {
+// These come in the order of `names`, and not in the order that the states arrived.
+fn unlisted_servers(names: [Text], peers: Peers) -> List<Problem> {
   var linked = Set<Text>()
-  for _, piece in pieces {
-    linked.extend(piece.state.sent.keys())
-    linked.extend(piece.state.received.keys())
+  for name in names {
+    if peers.get(name) is some(others) { linked.extend(others) }
   }
 
   linked.difference(Set.of(names)).map(server => Problem.unlisted(server))

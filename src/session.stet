@@ -7,7 +7,7 @@ import streams
 import system
 import tasks
 import /share/fleet { Server }
-import /share/protocol { LinkLog, Reply, Request, Start }
+import /share/protocol { LinkLog, Reply, Request, Start, State }
 import ./snapshot { Piece }
 
 // Why a server's piece didn't come.
@@ -20,8 +20,10 @@ pub type Trouble =
   | no_logs(from: List<Text>)
   | canceled
 
-// Starts the round at this server, and collects its piece. `timeout` is for each step.
-pub fn collect(server: Server, round: Str, timeout: Duration) -> Piece fails Trouble {
+// Starts the round at this server, and collects its piece. `timeout` is for each step. The state
+// goes to `on_state` as soon as it comes, since the rest of the piece may never follow.
+pub fn collect(server: Server, round: Str, timeout: Duration, on_state: fn(State)) -> Piece
+    fails Trouble {
   connection = tasks.limit_waits(timeout, () => open(server, round)) catch e { fail trouble_of(e) }
   var lines = streams.LineReader.new(system.no_limit)
   state = match take next_reply(connection, edit lines, timeout) {
@@ -29,6 +31,8 @@ pub fn collect(server: Server, round: Str, timeout: Duration) -> Piece fails Tro
     :log(_) => fail Trouble.garbled("a log came before the state")
     :spoiled(spoiled) => fail Trouble.gave_up(spoiled.reason)
   }
+
+  on_state(state)
 
   // The logs come in any order, as their links' markers arrive.
   var logs = Map<Text, LinkLog>()
