@@ -1,7 +1,9 @@
 // Runs the real command against three stand-in servers, on simulated machines, during their sale.
 import json
 import tasks
-import server/scenarios { CommandResult, heal_network, host, run_command, wait, write_file }
+import server/scenarios {
+  CommandResult, heal_network, host, main_host, run_command, wait, write_file,
+}
 import /share/protocol
 import ./main
 import ./region/main as region
@@ -168,6 +170,26 @@ test "a server that waits for one that answered is named" with scenarios {
     host("east").block_traffic_to(host("west"))
     expect count_only(["east", "west", "north"])
       == no_count(["round 1: west is missing: no log came in time for what it gets from east"])
+  })
+}
+
+// North is reached late, so the others' time for its marker runs out before its own time does.
+test "an early round names a frozen server, and not those that wait for it" with scenarios {
+  with_sale(() => {
+    host("north").pause(60s)
+    host("north").block_traffic_to(main_host())
+    (count, _) = tasks.all(
+      () => run_command("fleet --rounds 2"),
+      () => {
+        wait(500ms)
+        heal_network()
+      },
+    )
+
+    expect count == no_count([
+      "round 1: north is missing: it didn't answer in time",
+      "round 2: north is missing: it didn't answer in time",
+    ])
   })
 }
 
