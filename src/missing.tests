@@ -4,7 +4,7 @@ import json { Json }
 import net
 import streams
 import tasks
-import server/scenarios { host, run_command, wait }
+import server/scenarios { heal_network, host, main_host, run_command, wait }
 import /share/protocol { Flow, LinkLog, Reply, Request, Spoiled, State }
 import ./main
 
@@ -23,13 +23,22 @@ table Conduct | gives_state: Bool | trouble: Str {
 type Wire = open | blocked | absent
 
 // `wires` has the link that comes to this server from each of the others.
-data Node { conduct: Conduct, is_left_out: Bool, is_slow_to_reply: Bool, wires: [Wire; 4] }
+data Node {
+  conduct: Conduct,
+  is_left_out: Bool,
+  is_reached_late: Bool,  // in the first round only
+  is_slow_to_reply: Bool,
+  wires: [Wire; 4],
+}
+
 data Plan { nodes: [Node; 4] }
 
 Plan is Json
 
-// Less than the timeout, so a slow server is still in time.
-const lag = 600ms
+// Each lag is within the timeout, but a server with both answers after its peers have timed out.
+const timeout = 3s
+const connect_lag = 1s  // TCP tries a lost connection again after this long.
+const reply_lag = 2500ms
 
 fn Plan.node(self, name: Name) -> Node { @nodes[Int(name)] }
 
@@ -85,7 +94,7 @@ fn Plan.play(self, name: Name, connection: net.Conn) {
   if not connection.next_line(edit lines) { return }
   :start(start) = json.decode<Request>(lines.line())
 
-  if @node(name).is_slow_to_reply { _ = tasks.sleep(lag) }
+  if @node(name).is_slow_to_reply { _ = tasks.sleep(reply_lag) }
   for reply in @replies(name, start.round) { connection.add("{json.encode(reply)}\n") }
   if @node(name).conduct is not :hangs_up { _ = Net.wait_for_close(connection) }
 }
@@ -133,13 +142,14 @@ fn Plan.answering(self) -> List<Name> { @listed().filter(name => @node(name).con
 
 fn Plan.reply_time(self, name: Name) -> Duration {
   node = @node(name)
-  if node.is_slow_to_reply and node.conduct is not :down { lag } else { 0s }
+  reached = if node.is_reached_late { connect_lag } else { 0s }
+  if node.is_slow_to_reply and node.conduct is not :down { reached + reply_lag } else { reached }
 }
 
 // The servers whose states come before any trouble can end a round.
 fn Plan.heard_early(self) -> List<Name> {
   spoilers = @listed().filter(name => @is_at_fault(name) and @node(name).conduct is not :silent)
-  first_trouble = spoilers.map(name => @reply_time(name)).min() else 1s
+  first_trouble = min(spoilers.map(name => @reply_time(name)).min() else timeout, timeout)
   @answering().filter(name => @reply_time(name) < first_trouble)
 }
 
@@ -163,17 +173,27 @@ fn expect_right_names(plan: Plan) {
         if plan.node(name).conduct is not :down {
           _ = machine.start_command(name.name, program: "planned")
         }
+
+        if plan.node(name).is_reached_late { machine.block_traffic_to(main_host()) }
       }
 
       wait(100ms)
-      count = run_command("fleet --rounds 2 --timeout 1s")
+      (count, _) = tasks.all(
+        () => run_command("fleet --rounds 2 --timeout {timeout}"),
+        () => {
+          wait(connect_lag / 2)
+          heal_network()
+        },
+      )
+
       due = plan.listed().filter_map(name => plan.line_for_listed(name))
         + plan.left_out_lines(plan.answering())
       expect lines_of_round(count.stderr, 2) == due
 
       // An earlier round may end before it knows all of that, but says nothing else.
       early = lines_of_round(count.stderr, 1)
-      expect early.all(line => due.has(line)) and Set.of(early).size == early.size
+      expect early.filter(line => not due.has(line)) == []
+      expect Set.of(early).size == early.size
       expect early.is_empty() == due.is_empty()
       expect plan.left_out_lines(plan.heard_early()).all(line => early.has(line))
 
