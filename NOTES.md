@@ -29,9 +29,10 @@
   any listed servers.
 - A server that gave its state, and waits only for the markers of missing servers, isn't named in any
   round. One that also waits for a server that answered is named, with all that it waits for.
-- A round is dropped at its first trouble, so its messages may name only that server. The last round
-  waits for all of them, and names every one that didn't answer. A rejection gives only the first
-  misfit.
+- A round is dropped at its first trouble, so its messages may name only that server, and states that
+  haven't been read by then don't count as given. But if a server's logs are late, and none of those
+  that it waits for has answered, the round goes on while a listed one still may. The last round waits
+  for all of them, and names every one that didn't answer. A rejection gives only the first misfit.
 - The pause between rounds starts at up to a second, and doubles to at most ten.
 - A count in a reply is a whole number from 0 to 2^63 - 1. Any other spoils the round.
 - Names of products and servers are compared exactly, so "Tea" and "tea" are two products.

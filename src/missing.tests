@@ -4,7 +4,7 @@ import json { Json }
 import net
 import streams
 import tasks
-import server/scenarios { heal_network, host, main_host, run_command, wait }
+import server/scenarios { CommandResult, heal_network, host, main_host, run_command, wait }
 import /share/protocol { Flow, LinkLog, Reply, Request, Spoiled, State }
 import ./main
 
@@ -112,7 +112,7 @@ fn planned_server() -> u8 {
   0
 }
 
-// The rest of the model says what the command should print, from the rules in README.md.
+// The rest of the model says what the command should print, from the rules in NOTES.md.
 
 // A server with no incoming link has given its whole piece with its state, whatever it does next.
 fn Plan.is_at_fault(self, name: Name) -> Bool {
@@ -159,7 +159,8 @@ fn lines_of_round(stderr: Str, round: Int) -> List<Text> {
     .map(line => "{line}")
 }
 
-fn expect_right_names(plan: Plan) {
+// Starts the servers, takes a count of two rounds, and passes it to `check`.
+fn with_count(plan: Plan, check: fn(CommandResult)) {
   fleet = json.encode(Map.of(plan.listed(), name => ("{name.name}", "{name.name}:7000")))
   scenarios.run(
     main.main,
@@ -186,25 +187,51 @@ fn expect_right_names(plan: Plan) {
         },
       )
 
-      due = plan.listed().filter_map(name => plan.line_for_listed(name))
-        + plan.left_out_lines(plan.answering())
-      expect lines_of_round(count.stderr, 2) == due
-
-      // An earlier round may end before it knows all of that, but says nothing else.
-      early = lines_of_round(count.stderr, 1)
-      expect early.filter(line => not due.has(line)) == []
-      expect Set.of(early).size == early.size
-      expect early.is_empty() == due.is_empty()
-      expect plan.left_out_lines(plan.heard_early()).all(line => early.has(line))
-
-      expect count.exit_code
-        == if plan.listed().is_empty() { 2 } else if due.is_empty() { 0 } else { 3 }
-      expect count.stdout.is_empty() == (count.exit_code != 0)
+      check(count)
     },
   )
 }
 
 test "in any fleet, the servers that are missing are named, and no others" (plan: Plan)
     with scenarios {
-  expect_right_names(plan)
+  with_count(plan, count => {
+    due = plan.listed().filter_map(name => plan.line_for_listed(name))
+      + plan.left_out_lines(plan.answering())
+    expect lines_of_round(count.stderr, 2) == due
+
+    // An earlier round may end before it knows all of that, but says nothing else.
+    early = lines_of_round(count.stderr, 1)
+    expect early.filter(line => not due.has(line)) == []
+    expect Set.of(early).size == early.size
+    expect early.is_empty() == due.is_empty()
+    expect plan.left_out_lines(plan.heard_early()).all(line => early.has(line))
+
+    expect count.exit_code
+      == if plan.listed().is_empty() { 2 } else if due.is_empty() { 0 } else { 3 }
+    expect count.stdout.is_empty() == (count.exit_code != 0)
+  })
+}
+
+// West waits for east. North has no links, and would be the last to time out.
+test "a wait that shows who is missing ends an early round at once" with scenarios {
+  (is_left_out, line) = each(
+    (false, "west is missing: no log came in time for what it gets from east"),
+    (true, "east is missing: it has links to the fleet, but isn't in the fleet file"),
+  )
+  alone = Node {
+    conduct: :sound,
+    is_left_out: false,
+    is_reached_late: false,
+    is_slow_to_reply: false,
+    wires: [:absent; 4],
+  }
+
+  east = Node { ..alone, is_left_out }
+  west = Node { ..alone, wires: [:blocked, :absent, :absent, :absent] }
+  north = Node { ..alone, conduct: :silent, is_reached_late: true }
+
+  with_count(Plan { nodes: [east, west, north, alone] }, count => {
+    expect lines_of_round(count.stderr, 1) == ["{line}"]
+    expect lines_of_round(count.stderr, 2).has("north is missing: it didn't answer in time")
+  })
 }

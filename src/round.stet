@@ -15,16 +15,18 @@ type Outcome = piece(Piece) | trouble(Trouble)
 type Peers = Map<Text, List<Text>>
 type StatesHeard { peers: Peers = Map() }
 
-shared port Heard = StatesHeard { record, so_far }
+shared port Heard = StatesHeard { record, has, so_far }
 
 fn StatesHeard.record(edit self, server: Str, state: State) {
   @peers[server] = state.sent.keys() + state.received.keys()
 }
 
+fn StatesHeard.has(self, server: Str) -> Bool { @peers.has(server) }
+
 fn StatesHeard.so_far(self) -> Peers { @peers }
 
-// Unless the round `is_last`, it's dropped at the first trouble, so that the next can start. The
-// last one hears every server out, so that all the missing ones are named.
+// Unless the round `is_last`, it's dropped at the first trouble that shows who is missing, so that
+// the next can start. The last one hears every server out, so that all the missing ones are named.
 pub fn run(servers: [Server], round: Str, timeout: Duration, is_last: Bool) -> Snapshot
     fails Spoiled {
   claim if succeeds { result.round == round }
@@ -32,8 +34,16 @@ pub fn run(servers: [Server], round: Str, timeout: Duration, is_last: Bool) -> S
     every server in servers { result.pieces.has(server.name) }
   }
 
+  names = servers.map(server => server.name)
   (outcomes, peers) = with Heard = StatesHeard {} {
-    (tasks.map(servers, server => ask(server, round, timeout, is_last)), Heard.so_far())
+    answers = tasks.map(servers, server => {
+      Outcome.piece(collect(server, round, timeout)) catch trouble {
+        if not is_last and shows_who_is_missing(trouble, names) { tasks.cancel_siblings() }
+        Outcome.trouble(trouble)
+      }
+    })
+
+    (answers, Heard.so_far())
   }
 
   var pieces = Map<Text, Piece>(), troubles = Map<Text, Trouble>()
@@ -45,34 +55,31 @@ pub fn run(servers: [Server], round: Str, timeout: Duration, is_last: Bool) -> S
     }
   }
 
-  names = servers.map(server => server.name)
-  problems = missing_servers(names, troubles) + unlisted_servers(names, peers)
+  problems = missing_servers(troubles, peers) + unlisted_servers(names, peers)
   if not problems.is_empty() { fail Spoiled { problems } }
   snapshot.assemble(round, names, pieces) catch misfit {
     fail Spoiled { problems: [:rejected(misfit)] }
   }
 }
 
-fn ask(server: Server, round: Str, timeout: Duration, is_last: Bool) -> Outcome {
-  piece = session.collect(
-    server,
-    round,
-    timeout,
-    state => Heard.record(server.name, state),
-  ) catch trouble {
-    if not is_last { tasks.cancel_siblings() }
-    return :trouble(trouble)
-  }
-
-  :piece(piece)
+fn collect(server: Server, round: Str, timeout: Duration) -> Piece fails Trouble {
+  session.collect(server, round, timeout, state => Heard.record(server.name, state))
 }
 
-// When one server is missing, the others all wait for its marker. They aren't blamed for that.
-fn missing_servers(names: [Text], troubles: Map<Text, Trouble>) -> List<Problem> {
+// A wait for a listed server that hasn't answered yet may be the fault of either. That server's own
+// timeout has to decide which.
+fn shows_who_is_missing(trouble: Trouble, names: [Text]) -> Bool {
+  :no_logs(senders) = trouble else return true
+  senders.any(sender => Heard.has(sender)) or not senders.any(sender => names.has(sender))
+}
+
+// When one server is missing, the others all wait for its marker. So a wait is only blamed on a
+// server if it's waiting for one that answered.
+fn missing_servers(troubles: Map<Text, Trouble>, peers: Peers) -> List<Problem> {
   var problems = List<Problem>()
   for server, trouble in troubles {
     if trouble is :no_logs(senders)
-        and senders.all(sender => not names.has(sender) or is_down(troubles, sender)) {
+        and senders.all(sender => not peers.has(sender) or is_down(troubles, sender)) {
       continue
     }
 
