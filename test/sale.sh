@@ -48,6 +48,17 @@ count 3 --rounds 1 --timeout 2s
 expect_line err 'west is missing'
 test ! -s out
 
+# West is still the only one named when it's taken out of the fleet file.
+cp fleet.json whole.json
+echo "{\"east\": \"127.0.0.1:$PORT\", \"north\": \"127.0.0.1:$north_port\"}" > fleet.json
+count 3 --rounds 1 --timeout 2s
+diff - err <<END
+stockcount: round 1: west is missing: it has links to the fleet, but isn't in the fleet file
+stockcount: no count was taken
+END
+test ! -s out
+mv whole.json fleet.json
+
 # Seven units go missing while west is down. It comes back after the count has begun.
 python3 - <<'END'
 import json
