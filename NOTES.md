@@ -1,11 +1,11 @@
 # Notes
 
 ## Open questions
-- **Is a server that gave its state, but not all its logs, one that "answered" or one that's
-  "missing"?** It's taken to have answered, so a server that waits for its marker is named too.
-  Otherwise two servers with a blocked link each way would excuse each other, and nobody would be
-  named. The price is that a server which freezes just after giving its state can get its healthy
-  peers named along with it.
+- **If a server gives its state and then its logs are late, has it "answered", or is it "missing"?**
+  For a server that waits for its marker, it has answered, so that one is named too. Otherwise two
+  servers with a blocked link each way would excuse each other, and nobody would be named. The price
+  is that a server which freezes just after giving its state can get its healthy peers named. One
+  that hangs up, gives up or talks nonsense after its state is missing, and its peers aren't named.
 
 ## Rules that must always hold
 1. Every unit is counted once, as held, sold or in transit.
