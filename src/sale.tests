@@ -1,5 +1,6 @@
 // Runs the real command against three stand-in servers, on simulated machines, during their sale.
 import json
+import sim { FaultKind }
 import tasks
 import server/scenarios {
   CommandResult, heal_network, host, main_host, run_command, wait, write_file,
@@ -10,23 +11,27 @@ import ./region/main as region
 
 const fleet = `{"east": "east:7000", "west": "west:7000", "north": "north:7000"}`
 
-fn with_sale(scene: fn()) {
+const names: List<Text> = ["east", "west", "north"]
+const busy_tick = 50ms
+const slow_tick = 1s
+
+// The scene begins when the sale has run for a second, since a service takes that long to start.
+fn with_sale(tick: Duration = busy_tick, scene: fn()) {
   scenarios.run(
     main.main,
     autostart: false,
     files: [("fleet", fleet)],
     other_programs: _ => region.main(),
     () => {
-      for name in ["east", "west", "north"] {
-        machine = host(name)
-        machine.write_file("fleet", fleet)
-        machine.start_service(
-          "fleet {name} --listen 0.0.0.0:7000 --data books --stock tea=1000 --stock mug=500 --tick 50ms",
+      for name in names { host(name).write_file("fleet", fleet) }
+      _ = tasks.map(
+        names,
+        name => host(name).start_service(
+          "fleet {name} --listen 0.0.0.0:7000 --data books --stock tea=1000 --stock mug=500 --tick {tick}",
           program: "region",
-        )
-      }
+        ),
+      )
 
-      wait(1s)
       scene()
     },
   )
@@ -193,10 +198,26 @@ test "an early round names a frozen server, and not those that wait for it" with
   })
 }
 
-test "whatever fails, a count is true or isn't given, and the next one is true" with scenarios {
-  set_time_limit(120s)
-  with_sale(() => {
-    count = simulate(() => run_command("fleet --rounds 2 --timeout 1s"))
+// The scene begins just after a tick, while that tick's transfers are on their way.
+fn with_transfers_on_the_way(tick: Duration, scene: fn()) {
+  with_sale(tick, () => {
+    wait(1s + 15ms)
+    scene()
+  })
+}
+
+test "the count that gets the faults has units in transit" with scenarios {
+  with_transfers_on_the_way(each(busy_tick, slow_tick), () => {
+    count = run_command("fleet --rounds 2 --timeout 1s")
+    expect_true_count(count)
+    expect row(count, "tea")[2] + row(count, "mug")[2] > 0
+  })
+}
+
+// Whatever fails, a count is true or isn't given, and the next one is true.
+fn count_with_faults(tick: Duration, kinds: [FaultKind] = FaultKind.all, except: [FaultKind] = []) {
+  with_transfers_on_the_way(tick, () => {
+    count = simulate(kinds, except, () => run_command("fleet --rounds 2 --timeout 1s"))
     if count.stderr.contains("the report is incomplete") {
       expect count.exit_code == 4
     } else if count.stderr.contains(`"fleet" can't be read`) {
@@ -209,4 +230,25 @@ test "whatever fails, a count is true or isn't given, and the next one is true" 
 
     expect_true_count(run_command("fleet"))
   })
+}
+
+// Each test has its own budget of runs, so the faults are shared out. The last takes all the rest,
+// which keeps crashes, pauses and partitions together for the runs that mix them.
+const disk_faults: List<FaultKind> = [:error]
+const message_faults: List<FaultKind> = [:lost_request, :lost_reply]
+
+// The simulator lets a minute pass after a disk error, and a busy minute would use up the budget.
+test "a count survives a full or failing disk" with scenarios {
+  set_time_limit(120s)
+  count_with_faults(slow_tick, disk_faults)
+}
+
+test "a count survives a lost message" with scenarios {
+  set_time_limit(120s)
+  count_with_faults(busy_tick, message_faults)
+}
+
+test "a count survives a crash, a power cut or any other fault" with scenarios {
+  set_time_limit(120s)
+  count_with_faults(busy_tick, except: disk_faults + message_faults)
 }
