@@ -3,8 +3,11 @@ import ./snapshot { Link, Piece, Snapshot }
 import ./tally { Tally, units_carried, units_in }
 
 // Each server and each link has a Tally of its gains. A gain is above zero if units appeared there,
-// and below zero if they vanished. Products whose books balance are left out.
-pub data Audit { servers: Map<Text, Tally>, links: Map<Link, Tally> }
+// and below zero if they vanished.
+pub type Audit { pub readonly servers: Map<Text, Tally>, pub readonly links: Map<Link, Tally> }
+  // Products whose books balance are left out.
+  claim every _, gains in @servers { gains.has_no_zeros() }
+  claim every _, gains in @links { gains.has_no_zeros() }
 
 // What a server has or has passed on, less all that it was given.
 pub spec fn server_gain(piece: Piece, product: Str) -> Int {
@@ -64,6 +67,7 @@ pub fn Audit.new(snapshot: Snapshot) -> Audit {
 
 fn balance_server(piece: Piece) -> Tally {
   claim every product: Text { result.units(product) == server_gain(piece, product) }
+  claim result.has_no_zeros()
 
   var gains = Tally()
   gains.add(piece.state.held)
@@ -78,6 +82,8 @@ fn balance_link(snapshot: Snapshot, from: Str, to: Str) -> Tally {
   claim every product: Text {
     result.units(product) == link_gain(snapshot.pieces, from, to, product)
   }
+
+  claim result.has_no_zeros()
 
   receiver = snapshot.pieces[to]
   var gains = Tally()

@@ -38,9 +38,13 @@ pub fn Tally.add_transfers(edit self, transfers: [Transfer]) {
   for transfer in transfers { @sums.get_or_insert(transfer.product, 0) += transfer.units }
 }
 
+pub spec fn Tally.has_no_zeros(self) -> Bool {
+  every _, units in @sums { units != 0 }
+}
+
 pub fn Tally.without_zeros(self) -> Tally {
   claim every product: Text { result.units(product) == @units(product) }
-  claim every _, units in result.sums { units != 0 }
+  claim result.has_no_zeros()
 
   var sums = Map<Text, i128>()
   for product, units in @sums {
