@@ -9,6 +9,9 @@ pub type Audit { pub readonly servers: Map<Text, Tally>, pub readonly links: Map
   claim every _, gains in @servers { gains.has_no_zeros() }
   claim every _, gains in @links { gains.has_no_zeros() }
 
+pub type Place = server(Text) | link(Link)
+pub data Finding { product: Text, place: Place, gain: i128 }
+
 // What a server has or has passed on, less all that it was given.
 pub spec fn server_gain(piece: Piece, product: Str) -> Int {
   units_in(piece.state.held, product)
@@ -36,7 +39,36 @@ pub spec fn link_gain(pieces: Map<Text, Piece>, from: Str, to: Str, product: Str
   units_arrived(receiver, from, product) - units_sent(pieces, from, to, product)
 }
 
+// A server or a link that isn't in the fleet has no gains.
+pub spec fn gain_at(snapshot: Snapshot, place: Place, product: Str) -> Int {
+  match place {
+    :server(server) => if snapshot.pieces.get(server) is some(piece) {
+      server_gain(piece, product)
+    } else {
+      0
+    }
+    :link(link) => link_gain(snapshot.pieces, link.from, link.to, product)
+  }
+}
+
+pub spec fn Audit.gain(self, place: Place, product: Str) -> Int {
+  match place {
+    :server(server) => if @servers.get(server) is some(gains) { gains.units(product) } else { 0 }
+    :link(link) => if @links.get(link) is some(gains) { gains.units(product) } else { 0 }
+  }
+}
+
+pub spec fn times_listed(findings: [Finding], place: Place, product: Str) -> Int {
+  findings.count(finding => finding.place == place and finding.product == product)
+}
+
 pub fn Audit.new(snapshot: Snapshot) -> Audit {
+  claim every place: Place {
+    every product: Text {
+      result.gain(place, product) == gain_at(snapshot, place, product)
+    }
+  }
+
   claim every server: Text { result.servers.has(server) == snapshot.pieces.has(server) }
   claim every server, gains in result.servers {
     every product: Text {
@@ -93,24 +125,83 @@ fn balance_link(snapshot: Snapshot, from: Str, to: Str) -> Tally {
   gains.without_zeros()
 }
 
-pub type Place = server(Text) | link(Link)
-pub data Finding { product: Text, place: Place, gain: i128 }
-
 // Lists the gains by product, with each product's servers before its links.
 pub fn Audit.findings(self) -> List<Finding> {
-  var findings = List<Finding>()
-  for server in @servers.keys().sorted() {
-    for product, gain in @servers[server].sums {
-      findings.push(Finding { product, place: :server(server), gain })
+  claim every finding in result {
+    finding.gain != 0 and finding.gain == @gain(finding.place, finding.product)
+  }
+
+  // Each gain is listed once.
+  claim every place: Place {
+    every product: Text {
+      times_listed(result, place, product) == Int(@gain(place, product) != 0)
     }
   }
 
-  for link in @links.keys().sorted_by(link => (link.from[..], link.to[..])) {
-    for product, gain in @links[link].sums {
-      findings.push(Finding { product, place: :link(link), gain })
+  claim every i in 1..result.size { result[i - 1].product <= result[i].product }
+
+  var findings = List<Finding>()
+  places = @places()
+  for index, at in places {
+    invariant every place: Place {
+      every product: Text {
+        times_listed(findings, place, product)
+          == if @gain(place, product) != 0 { places[..index].count_of(place) } else { 0 }
+      }
     }
+
+    findings.append(findings_at(at, @gains_at(at)))
   }
 
   findings.sort_by(finding => finding.product[..])
   findings
+}
+
+fn Audit.places(self) -> List<Place> {
+  claim every place: Place { result.count_of(place) == Int(@has(place)) }
+
+  servers = @servers.keys().sorted()
+  links = @links.keys().sorted_by(link => (link.from[..], link.to[..]))
+  prove every server: Text { servers.count_of(server) == Int(@servers.has(server)) }
+  prove every link: Link { links.count_of(link) == Int(@links.has(link)) }
+
+  server_places = servers.map(server => Place.server(server))
+  prove every place: Place {
+    server_places.count_of(place) == if place is :server(name) { servers.count_of(name) } else { 0 }
+  }
+
+  link_places = links.map(link => Place.link(link))
+  prove every place: Place {
+    link_places.count_of(place) == if place is :link(link) { links.count_of(link) } else { 0 }
+  }
+
+  server_places + link_places
+}
+
+spec fn Audit.has(self, place: Place) -> Bool {
+  match place {
+    :server(server) => @servers.has(server)
+    :link(link) => @links.has(link)
+  }
+}
+
+fn Audit.gains_at(self, place: Place) -> read Tally {
+  match place {
+    :server(server) => @servers[server]
+    :link(link) => @links[link]
+  }
+}
+
+fn findings_at(place: Place, gains: Tally) -> List<Finding> {
+  claim every finding in result {
+    finding.place == place and gains.sums.get(finding.product) == finding.gain
+  }
+
+  claim every other: Place {
+    every product: Text {
+      times_listed(result, other, product) == Int(other == place and gains.sums.has(product))
+    }
+  }
+
+  gains.sums.map((product, gain) => Finding { product, place, gain })
 }
