@@ -1,9 +1,9 @@
 // Proves that a count neither makes up nor drops a unit: a product's total is what was stocked,
 // plus the gains of every server and every link. None of this runs.
-import ./audit { link_gain, server_gain, units_arrived, units_sent }
-import ./snapshot { Piece, Snapshot }
+import ./audit { Audit, Place, gain_at, link_gain, server_gain, units_arrived, units_sent }
+import ./snapshot { Link, Piece, Snapshot }
 import ./tally { units_carried, units_in }
-import ./totals { fleet_sum, units_logged }
+import ./totals { add_up, fleet_sum, units_logged }
 
 spec fn gains_on_links(pieces: Map<Text, Piece>, product: Str) -> Int {
   pieces.keys().sum(to => pieces.keys().sum(from => link_gain(pieces, from, to, product)))
@@ -18,6 +18,50 @@ pub proof fn every_unit_is_explained(snapshot: Snapshot, product: Str) {
       + gains_on_links(snapshot.pieces, product)
 
   links_add_up(snapshot, product)
+}
+
+// The same, of the figures that the code works out.
+pub proof fn a_total_is_what_was_stocked_plus_the_gains(snapshot: Snapshot, product: Str) {
+  claim if add_up(snapshot) returns totals {
+    totals.total(product)
+      == totals.stocked.units(product)
+        + fleet_sum(snapshot, piece => server_gain(piece, product))
+        + gains_on_links(snapshot.pieces, product)
+  }
+
+  every_unit_is_explained(snapshot, product)
+}
+
+// Nobody is told that all is well while a total differs from what was stocked.
+pub proof fn no_findings_means_no_difference(snapshot: Snapshot, product: Text) {
+  claim if add_up(snapshot) returns totals and Audit(snapshot).findings() returns findings {
+    if findings.is_empty() { totals.total(product) == totals.stocked.units(product) }
+  }
+
+  every_unit_is_explained(snapshot, product)
+  if every place: Place { gain_at(snapshot, place, product) == 0 } { no_gains(snapshot, product) }
+}
+
+proof fn no_gains(snapshot: Snapshot, product: Str) {
+  require every place: Place { gain_at(snapshot, place, product) == 0 }
+  claim fleet_sum(snapshot, piece => server_gain(piece, product)) == 0
+  claim gains_on_links(snapshot.pieces, product) == 0
+
+  prove every server, piece in snapshot.pieces {
+    gain_at(snapshot, :server(server), product) == server_gain(piece, product)
+  }
+
+  names = snapshot.pieces.keys()
+  prove every to in names {
+    every from in names {
+      gain_at(snapshot, :link(Link { from, to }), product)
+        == link_gain(snapshot.pieces, from, to, product)
+    }
+  }
+
+  prove every to in names {
+    names.sum(from => link_gain(snapshot.pieces, from, to, product)) == 0
+  }
 }
 
 proof fn links_add_up(snapshot: Snapshot, product: Str) {

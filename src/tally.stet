@@ -10,13 +10,23 @@ pub spec fn units_carried(transfers: [Transfer], product: Str) -> Int {
   transfers.sum(transfer => if transfer.product == product { transfer.units } else { 0 })
 }
 
+pub spec fn carries(transfers: [Transfer], product: Str) -> Bool {
+  any transfer in transfers { transfer.product == product }
+}
+
 pub fn Tally.new() -> Tally { Tally { sums: Map() } }
 
 pub fn Tally.units(self, product: Str) -> i128 { @sums.get(product) else 0 }
 
+pub spec fn Tally.has(self, product: Str) -> Bool { @sums.has(product) }
+
 pub fn Tally.add(edit self, counts: Counts) {
   claim every product: Text {
     @units(product) == (old self).units(product) + units_in(counts, product)
+  }
+
+  claim every product: Text {
+    @has(product) == ((old self).has(product) or counts.has(product))
   }
 
   for product, units in counts { @sums.get_or_insert(product, 0) += units }
@@ -33,6 +43,10 @@ pub fn Tally.subtract(edit self, counts: Counts) {
 pub fn Tally.add_transfers(edit self, transfers: [Transfer]) {
   claim every product: Text {
     @units(product) == (old self).units(product) + units_carried(transfers, product)
+  }
+
+  claim every product: Text {
+    @has(product) == ((old self).has(product) or carries(transfers, product))
   }
 
   for transfer in transfers { @sums.get_or_insert(transfer.product, 0) += transfer.units }

@@ -1,6 +1,6 @@
 // Adds up a snapshot, product by product.
 import ./snapshot { Piece, Snapshot }
-import ./tally { Tally, units_carried, units_in }
+import ./tally { Tally, carries, units_carried, units_in }
 
 pub data Totals { held: Tally, sold: Tally, in_transit: Tally, stocked: Tally }
 
@@ -12,6 +12,24 @@ pub spec fn units_logged(piece: Piece, product: Str) -> Int {
   piece.logs.values().sum(log => units_carried(log.transfers, product))
 }
 
+spec fn logs_name(piece: Piece, product: Str) -> Bool {
+  any _, log in piece.logs { carries(log.transfers, product) }
+}
+
+// Some server has a figure for the product, even if that's zero.
+pub spec fn is_reported(snapshot: Snapshot, product: Str) -> Bool {
+  any _, piece in snapshot.pieces {
+    piece.state.held.has(product)
+      or piece.state.sold.has(product)
+      or piece.state.stocked.has(product)
+      or logs_name(piece, product)
+  }
+}
+
+pub spec fn Totals.has(self, product: Str) -> Bool {
+  @held.has(product) or @sold.has(product) or @in_transit.has(product) or @stocked.has(product)
+}
+
 pub fn add_up(snapshot: Snapshot) -> Totals {
   claim every product: Text {
     result.held.units(product) == fleet_sum(snapshot, p => units_in(p.state.held, product))
@@ -20,6 +38,8 @@ pub fn add_up(snapshot: Snapshot) -> Totals {
       and result.stocked.units(product)
         == fleet_sum(snapshot, p => units_in(p.state.stocked, product))
   }
+
+  claim every product: Text { result.has(product) == is_reported(snapshot, product) }
 
   var totals = Totals { held: Tally(), sold: Tally(), in_transit: Tally(), stocked: Tally() }
   for _, piece in snapshot.pieces {
@@ -37,6 +57,10 @@ fn add_logs(edit tally: Tally, piece: Piece) {
     tally.units(product) == (old tally).units(product) + units_logged(piece, product)
   }
 
+  claim every product: Text {
+    tally.has(product) == ((old tally).has(product) or logs_name(piece, product))
+  }
+
   for _, log in piece.logs { tally.add_transfers(log.transfers) }
 }
 
@@ -47,9 +71,14 @@ pub fn Totals.total(self, product: Str) -> i128 {
 
 // Lists every product that's held, sold, in transit or stocked, in order.
 pub fn Totals.products(self) -> List<Text> {
+  claim every product: Text { result.has(product) == @has(product) }
+  claim every i in 1..result.size { result[i - 1] < result[i] }  // So none is listed twice.
+
   var products = Set.of(@stocked.sums.keys())
   products.extend(@held.sums.keys())
   products.extend(@sold.sums.keys())
   products.extend(@in_transit.sums.keys())
+  prove every product: Text { products.has(product) == @has(product) }
+  prove every product: Text { products.keys().has(product) == @has(product) }
   products.keys().sorted()
 }
