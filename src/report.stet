@@ -3,37 +3,111 @@ import unicode
 import ./audit { Finding, Place }
 import ./totals { Totals }
 
+type Row = List<Text>
+
+const totals_header: Row = ["product", "held", "sold", "in transit", "total", "stocked"]
+const findings_header: Row = ["product", "units", "what happened"]
+const all_is_well = "No units appeared or vanished.\n"
+
 pub fn render(round: Str, server_count: Int, totals: Totals, findings: [Finding]) -> Text {
+  // The report is a heading and then the two whole tables.
+  claim result.ends_with("\n\n{totals_table(totals)}\n{findings_table(findings)}")
+
   heading = "Counted {server_count.with_noun("server", "servers")} in round {round}."
   "{heading}\n\n{totals_table(totals)}\n{findings_table(findings)}"
 }
 
 fn totals_table(totals: Totals) -> Text {
-  var rows: List<List<Text>> = [["product", "held", "sold", "in transit", "total", "stocked"]]
-  for product in totals.products() {
-    rows.push([
-      product,
-      "{totals.held.units(product)}",
-      "{totals.sold.units(product)}",
-      "{totals.in_transit.units(product)}",
-      "{totals.total(product)}",
-      "{totals.stocked.units(product)}",
-    ])
+  claim any unicode.format_table(rows, _) returned table {
+    result == table and lists_totals(rows, totals)
   }
 
-  unicode.format_table(rows, [:left, :right, :right, :right, :right, :right])
+  unicode.format_table(totals_rows(totals), [:left, :right, :right, :right, :right, :right])
 }
 
 fn findings_table(findings: [Finding]) -> Text {
-  if findings.is_empty() { return "No units appeared or vanished.\n" }
-
-  var rows: List<List<Text>> = [["product", "units", "what happened"]]
-  for Finding { product, place, gain } in findings {
-    (units, verb) = if gain > 0 { (gain, "appeared") } else { (-gain, "vanished") }
-    rows.push([product, "{units}", "{verb} {describe(place)}"])
+  claim if findings.is_empty() {
+    result == all_is_well
+  } else {
+    any unicode.format_table(rows, _) returned table {
+      result == table and lists_findings(rows, findings)
+    }
   }
 
-  unicode.format_table(rows, [:left, :right, :left])
+  if findings.is_empty() { return all_is_well }
+  unicode.format_table(findings_rows(findings), [:left, :right, :left])
+}
+
+spec fn shows_totals(row: Row, totals: Totals) -> Bool {
+  [product, held, sold, in_transit, total, stocked] = row else return false
+  held == signed_decimal(totals.held.units(product))
+    and sold == signed_decimal(totals.sold.units(product))
+    and in_transit == signed_decimal(totals.in_transit.units(product))
+    and stocked == signed_decimal(totals.stocked.units(product))
+    and total == signed_decimal(
+      totals.held.units(product) + totals.sold.units(product) + totals.in_transit.units(product)
+    )
+}
+
+// Below the header, each product has one row, in order.
+spec fn lists_totals(rows: [Row], totals: Totals) -> Bool {
+  rows.first() == totals_header
+    and every i in 1..rows.size { shows_totals(rows[i], totals) }
+    and every i in 2..rows.size { rows[i - 1][0] < rows[i][0] }
+    and every product: Text {
+      totals.has(product) == any i in 1..rows.size { rows[i][0] == product }
+    }
+}
+
+fn totals_rows(totals: Totals) -> List<Row> {
+  claim lists_totals(result, totals)
+
+  [totals_header] + totals.products().map(product => totals_row(totals, product))
+}
+
+fn totals_row(totals: Totals, product: Str) -> Row {
+  claim shows_totals(result, totals) and result[0] == product
+
+  [
+    product,
+    "{totals.held.units(product)}",
+    "{totals.sold.units(product)}",
+    "{totals.in_transit.units(product)}",
+    "{totals.total(product)}",
+    "{totals.stocked.units(product)}",
+  ]
+}
+
+spec fn shows_finding(row: Row, finding: Finding) -> Bool {
+  [product, units, what] = row else return false
+  verb = if finding.gain > 0 { "appeared" } else { "vanished" }
+  product == finding.product
+    and units == signed_decimal(max(finding.gain, -finding.gain))
+    and match finding.place {
+      :server(server) => what == "{verb} at {server}"
+      :link(link) => what == "{verb} on the way from {link.from} to {link.to}"
+    }
+}
+
+// Below the header, each finding has one row, in order.
+spec fn lists_findings(rows: [Row], findings: [Finding]) -> Bool {
+  rows.size == findings.size + 1
+    and rows[0] == findings_header
+    and every i, finding in findings { shows_finding(rows[i + 1], finding) }
+}
+
+fn findings_rows(findings: [Finding]) -> List<Row> {
+  claim lists_findings(result, findings)
+
+  [findings_header] + findings.map(finding => finding_row(finding))
+}
+
+fn finding_row(finding: Finding) -> Row {
+  claim shows_finding(result, finding)
+
+  gain = finding.gain
+  (units, verb) = if gain > 0 { (gain, "appeared") } else { (-gain, "vanished") }
+  [finding.product, "{units}", "{verb} {describe(finding.place)}"]
 }
 
 fn describe(place: Place) -> Text {
