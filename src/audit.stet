@@ -51,6 +51,12 @@ pub spec fn gain_at(snapshot: Snapshot, place: Place, product: Str) -> Int {
   }
 }
 
+pub spec fn books_balance(snapshot: Snapshot) -> Bool {
+  every place: Place {
+    every product: Text { gain_at(snapshot, place, product) == 0 }
+  }
+}
+
 pub spec fn Audit.gain(self, place: Place, product: Str) -> Int {
   match place {
     :server(server) => if @servers.get(server) is some(gains) { gains.units(product) } else { 0 }

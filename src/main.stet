@@ -5,7 +5,7 @@ import settings
 import system
 import uuid
 import /share/fleet { Server }
-import ./audit { Audit }
+import ./audit { Audit, books_balance }
 import ./problems
 import ./report
 import ./round
@@ -46,6 +46,11 @@ fn take_snapshot(servers: [Server], rounds: Rounds, timeout: Duration) -> Snapsh
     every server in servers { taken.pieces.has(server.name) }
   }
 
+  // The snapshot is just what the last round gave, so nothing of a spoiled one is kept.
+  claim if result is some(taken) {
+    last round.run returned last_taken and identical(last_taken, taken)
+  }
+
   var retries = backoff.Backoff.new(max_attempts: rounds, first_delay: 1s, max_delay: 10s)
   for number in 1..=rounds {
     // A random name can't be mistaken for a round of an earlier run, or of another operator's.
@@ -61,6 +66,21 @@ fn take_snapshot(servers: [Server], rounds: Rounds, timeout: Duration) -> Snapsh
 }
 
 fn print_count(snapshot: Snapshot) -> Exit {
+  claim never uses Stdout except [io.write_stdout]
+  claim before io.write_stdout(bytes) {
+    bytes
+      == report.render(
+        snapshot.round,
+        snapshot.pieces.size,
+        totals.add_up(snapshot),
+        Audit(snapshot).findings(),
+      ).bytes
+  }
+
+  claim io.write_stdout called
+  claim result.code
+    == if io.write_stdout failed _ { 4 } else if books_balance(snapshot) { 0 } else { 1 }
+
   findings = Audit(snapshot).findings()
   text = report.render(snapshot.round, snapshot.pieces.size, totals.add_up(snapshot), findings)
   io.write_stdout(text) catch e {
@@ -72,6 +92,27 @@ fn print_count(snapshot: Snapshot) -> Exit {
 }
 
 fn run(options: Options) -> Exit {
+  claim never uses Stdout except [print_count]
+
+  // No numbers are printed while a server of the fleet file is missing.
+  claim before print_count(snapshot) {
+    any read_fleet() returned servers {
+      every server in servers { snapshot.pieces.has(server.name) }
+    }
+  }
+
+  claim before print_count(snapshot) {
+    last take_snapshot returned some(taken) and identical(taken, snapshot)
+  }
+
+  claim if read_fleet failed _ {
+    result.code == 2 and print_count never called
+  } else if take_snapshot returned none {
+    result.code == 3 and print_count never called
+  } else {
+    print_count returned result
+  }
+
   servers = read_fleet() catch e {
     say("{e}")
     return :bad_input
@@ -86,6 +127,11 @@ fn run(options: Options) -> Exit {
 }
 
 fn main() -> u8 {
+  // Nothing reaches standard output but one report, or the help.
+  claim never uses Stdout except [run, cli.read, cli.report]
+  claim io.write_stdout.calls.size <= 1
+  claim cli.read<Options> failed _ or any run(_) returned exit { result == exit.code }
+
   options = cli.read<Options>("stockcount") catch e { return cli.report(e) }
   run(options).code
 }
