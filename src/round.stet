@@ -18,6 +18,10 @@ type StatesHeard { peers: Peers = Map() }
 shared port Heard = StatesHeard { record, has, so_far }
 
 fn StatesHeard.record(edit self, server: Str, state: State) {
+  claim @peers.get(server) is some(others) and every other: Text {
+    others.has(other) == (state.sent.has(other) or state.received.has(other))
+  }
+
   @peers[server] = state.sent.keys() + state.received.keys()
 }
 
@@ -32,6 +36,15 @@ pub fn run(servers: [Server], round: Str, timeout: Duration, is_last: Bool) -> S
   claim if succeeds { result.round == round }
   claim if succeeds {
     every server in servers { result.pieces.has(server.name) }
+  }
+
+  // Every server that's found to be missing is in the failure.
+  claim every missing_servers(_, _) returned missing {
+    every unlisted_servers(_, _) returned unlisted {
+      if missing.size + unlisted.size > 0 {
+        fails spoiled and spoiled.problems == missing + unlisted
+      }
+    }
   }
 
   names = servers.map(server => server.name)
@@ -73,9 +86,29 @@ fn shows_who_is_missing(trouble: Trouble, names: [Text]) -> Bool {
   senders.any(sender => Heard.has(sender)) or not senders.any(sender => names.has(sender))
 }
 
+// The server gave its state, and then had no trouble but waiting.
+spec fn has_answered(troubles: Map<Text, Trouble>, peers: Peers, server: Str) -> Bool {
+  peers.has(server) and (not troubles.has(server) or troubles[server] is :no_logs(_))
+}
+
+spec fn times_named(problems: [Problem], server: Str) -> Int {
+  problems.count(problem => problem is :missing(name, _) and name == server)
+}
+
 // When one server is missing, the others all wait for its marker. So a wait is only blamed on a
 // server if it's waiting for one that answered.
 fn missing_servers(troubles: Map<Text, Trouble>, peers: Peers) -> List<Problem> {
+  claim every problem in result {
+    problem is :missing(server, trouble) and troubles.get(server) == trouble
+  }
+
+  claim every server, trouble in troubles {
+    times_named(result, server) == match trouble {
+      :no_logs(senders) => Int(any sender in senders { has_answered(troubles, peers, sender) })
+      else => 1
+    }
+  }
+
   var problems = List<Problem>()
   for server, trouble in troubles {
     if trouble is :no_logs(senders)
@@ -93,12 +126,31 @@ fn is_down(troubles: Map<Text, Trouble>, server: Str) -> Bool {
   troubles.get(server) is some(trouble) and trouble is not :no_logs(_)
 }
 
+spec fn is_linked(names: [Text], peers: Peers, server: Str) -> Bool {
+  any name in names { peers.get(name) is some(others) and others.has(server) }
+}
+
 // These come in the order of `names`, and not in the order that the states arrived.
 fn unlisted_servers(names: [Text], peers: Peers) -> List<Problem> {
+  claim every problem in result { problem is :unlisted(_) }
+  claim every server: Text {
+    result.count_of(:unlisted(server))
+      == Int(not names.has(server) and is_linked(names, peers, server))
+  }
+
   var linked = Set<Text>()
-  for name in names {
+  for index, name in names {
+    invariant every server: Text {
+      linked.has(server) == is_linked(names[..index], peers, server)
+    }
+
     if peers.get(name) is some(others) { linked.extend(others) }
   }
 
-  linked.difference(Set.of(names)).map(server => Problem.unlisted(server))
+  left_out = linked.difference(Set.of(names)).keys()
+  prove every server: Text {
+    left_out.count_of(server) == Int(not names.has(server) and linked.has(server))
+  }
+
+  left_out.map(server => Problem.unlisted(server))
 }
