@@ -24,6 +24,21 @@ pub type Trouble =
 // goes to `on_state` as soon as it comes, since the rest of the piece may never follow.
 pub fn collect(server: Server, round: Str, timeout: Duration, on_state: fn(State)) -> Piece
     fails Trouble {
+  // A piece is what the server sent. No log is dropped, replaced or kept under another link.
+  claim if succeeds {
+    any next_reply returned :state(state) { identical(state, result.state) }
+  }
+
+  claim if succeeds {
+    every next_reply returned reply {
+      if reply is :log(log) { result.logs.get(log.from) == log }
+    }
+  }
+
+  claim if succeeds {
+    every from, log in result.logs { log.from == from and result.state.received.has(from) }
+  }
+
   connection = tasks.limit_waits(timeout, () => open(server, round)) catch e { fail trouble_of(e) }
   var lines = streams.LineReader.new(system.no_limit)
   state = match take next_reply(connection, edit lines, timeout) {

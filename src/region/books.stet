@@ -17,8 +17,23 @@ pub type Books {
   received: Map<Text, Flow>,
   pub readonly outboxes: Map<Text, List<Message>>,  // What each peer has yet to confirm.
 }
+  // Trading neither makes nor loses a unit. Books that were edited by hand keep their difference.
+  claim every method {
+    every product: Text { @gain(product) == (old self).gain(product) }
+  }
 
 pub Books is Json { is_saved = true }
+
+spec fn units_in(counts: Counts, product: Str) -> Int { counts.get(product) else 0 }
+
+// What it has or has passed on, less all that it was given.
+spec fn Books.gain(self, product: Str) -> Int {
+  units_in(@held, product)
+    + units_in(@sold, product)
+    + @sent.values().sum(flow => units_in(flow.units, product))
+    - @received.values().sum(flow => units_in(flow.units, product))
+    - units_in(@stocked, product)
+}
 
 // There's a link to each peer, and one back.
 pub fn Books.new(name: Str, peers: [Text], stock: Counts) -> Books {
@@ -29,12 +44,12 @@ pub fn Books.new(name: Str, peers: [Text], stock: Counts) -> Books {
 
 // Sells one unit, if there is one.
 pub fn Books.sell(edit self, product: Str) {
-  if @withdraw(product, 1) { @sold.get_or_insert(product, 0) += 1 }
+  if withdraw(edit @held, product, 1) { @sold.get_or_insert(product, 0) += 1 }
 }
 
 // Passes an allowance to a peer, if that many units are held.
 pub fn Books.pass_on(edit self, to: Str, product: Str, units: Units) {
-  if not @withdraw(product, units) { return }
+  if not withdraw(edit @held, product, units) { return }
 
   edit flow = @sent[to]
   flow.last += 1
@@ -42,8 +57,8 @@ pub fn Books.pass_on(edit self, to: Str, product: Str, units: Units) {
   @outboxes[to].push(:transfer(Transfer { number: flow.last, product, units }))
 }
 
-fn Books.withdraw(edit self, product: Str, units: Units) -> Bool {
-  edit held = @held.get(product) else return false
+fn withdraw(edit counts: Counts, product: Str, units: Units) -> Bool {
+  edit held = counts.get(product) else return false
   if held < units { return false }
   held -= units
   true
