@@ -5,6 +5,14 @@ test "a state is read and written in the documented form" {
   expect json.encode(json.decode<Reply>(state_line)) == state_line
 }
 
+test "a start is written in the documented form" {
+  expect json.encode(Request.start(Start { round: "R" })) == `{"type":"start","round":"R"}`
+}
+
+test "a refusal is read in the documented form" {
+  expect json.decode<Reply>(`{"type":"spoiled","reason":"x"}`) == :spoiled(Spoiled { reason: "x" })
+}
+
 test "a state with an impossible, ambiguous or absent count is refused" {
   held = each(
     `"held":{"tea":-1},`,

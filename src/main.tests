@@ -3,8 +3,10 @@ import json
 import net
 import streams
 import tasks
-import server/scenarios { CommandResult, host, run_command, wait, write_file }
-import /share/protocol { Reply, Request, Spoiled }
+import server/scenarios {
+  CommandResult, becomes_true, host, main_host, run_command, wait, write_file,
+}
+import /share/protocol { Flow, Reply, Request, Spoiled }
 import ./samples { sample_pieces }
 
 // What a scripted server does in one round. All but `ok` go wrong in some way.
@@ -22,6 +24,13 @@ type Act =
   | babble
   | repeat
   | give_up
+  | refuse
+  | log_first
+  | stray_log
+  | impostor
+  | one_ended
+  | wrong_marker
+  | logged_twice
 
 fn line_of(reply: Reply) -> Text { "{json.encode(reply)}\n" }
 
@@ -35,12 +44,20 @@ fn play(connection: net.Conn, name: Str, act: Act) {
   if act is :leak { piece.state.held["tea"] -= 1 }
   if act is :early { piece.state.received["east"].last = 4 }
   if act is :stale_log { piece.logs["east"].round = "old" }
+  if act is :stray_log { piece.logs["east"].from = "north" }
+  if act is :impostor { piece.state.server = "north" }
+  if act is :one_ended { piece.state.sent["east"] = Flow { last: 0, units: Map() } }
+  if act is :wrong_marker { piece.logs["east"].last_sent = 4 }
+  if act is :logged_twice { piece.logs["east"].transfers[1].number = 2 }
   state = line_of(:state(piece.state))
   logs = piece.logs.values().map(log => line_of(:log(log))).join("")
 
   if act is :slow { _ = tasks.sleep(8s) }
   connection.add(match act {
     :ok | :slow | :leak | :stale | :stale_log | :early => state + logs
+    :stray_log | :impostor | :one_ended | :wrong_marker | :logged_twice => state + logs
+    :log_first => logs + state
+    :refuse => line_of(:spoiled(Spoiled { reason: "busy" }))
     :crash | :stall => state
     :crash_mid_line => state + logs.trim_end()
     :hang => ""
@@ -118,6 +135,20 @@ test "vanished units are reported, with exit code 1" with scenarios {
   })
 }
 
+test "a report that can't be written gives exit code 4" with scenarios {
+  with_tool(() => {
+    for name in ["east", "west"] {
+      _ = host(name).start_command("{name} slow", program: "scripted")
+    }
+
+    wait(100ms)
+    count = main_host().start_command("fleet", has_piped_output: true)
+    count.close_output()
+    expect count.wait_for_exit(10s) == 4
+    expect count.stderr().starts_with("stockcount: the report is incomplete: ")
+  })
+}
+
 test "servers are asked at the same time" with scenarios {
   with_tool(() => {
     began = Clock.monotonic()
@@ -138,6 +169,13 @@ table Failure    | act: Str         | problem: Str {
   stale          | "stale"          | "rejected: west sent a piece of another round"
   stale_log      | "stale_log"      | "rejected: west sent a piece of another round"
   early          | "early"          | "rejected: west received transfer 4 from east, which had only sent 3"
+  refuse         | "refuse"         | "west is missing: it gave up the round (busy)"
+  log_first      | "log_first"      | "west is missing: its reply made no sense (a log came before the state)"
+  stray_log      | "stray_log"      | "west is missing: its reply made no sense (a log for the link from north wasn't expected)"
+  impostor       | "impostor"       | "rejected: north answered at west's address"
+  one_ended      | "one_ended"      | "rejected: only one end knows of the link from west to east"
+  wrong_marker   | "wrong_marker"   | "rejected: the marker on the link from east to west doesn't match its sender's state"
+  logged_twice   | "logged_twice"   | "rejected: transfer 2 is repeated or out of order on the link from east to west"
 }
 
 test "a spoiled round says what went wrong, and gives no numbers" with scenarios {
@@ -179,6 +217,24 @@ test "each round has a new name, and the last one names every missing server" wi
       """)
     names = east.stdout().lines().map(line => "{line}")
     expect names.size == 3 and Set.of(names).size == 3
+  })
+}
+
+// The 11 pauses are of up to 1, 2, 4 and 8 seconds, and then of up to 10.
+test "every round is tried, with pauses that grow to ten seconds at most" with scenarios {
+  with_tool(() => {
+    count = main_host().start_command("fleet --rounds 12")
+    var began = Clock.monotonic(), longest = 0s
+    expect becomes_true(1s, () => count.stderr().contains("round 1: "))
+    for number in 2..=12 {
+      limit = min(1s * 2.pow(number - 2), 10s)
+      expect becomes_true(limit + 100ms, () => count.stderr().contains("round {number}: "))
+      longest = max(longest, Clock.monotonic() - began)
+      began = Clock.monotonic()
+    }
+
+    expect longest > 4s
+    expect count.wait_for_exit(100ms) == 3 and not count.stderr().contains("round 13: ")
   })
 }
 
