@@ -44,3 +44,24 @@ test "a product's name can't forge a row or drive the terminal" {
   report = report_after(pieces => pieces["east"].state.held["x\ntea 9\u{1b}[2J"] = 1)
   expect not report.contains("\ntea 9") and not report.contains("\u{1b}")
 }
+
+test "products whose names print alike still have a row each" {
+  report = report_after(pieces => pieces["east"].state.held["tea\u{200e}"] = 1)
+  expect report.contains("""
+    tea        76    12          12    100      100
+    tea         1     0           0      1        0
+    """)
+}
+
+test "a product with only zeros has a row, and one that's only in a link's total has none" {
+  report = report_after(pieces => {
+    pieces["east"].state.sold["cup"] = 0
+    pieces["east"].state.sent["west"].units["pot"] = 1
+  })
+
+  expect report.lines().filter(line => line.starts_with("cup") or line.starts_with("pot")) == [
+    "cup         0     0           0      0        0",
+    "pot          1  appeared at east",
+    "pot          1  vanished on the way from east to west",
+  ]
+}

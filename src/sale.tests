@@ -61,21 +61,31 @@ test "counts that overlap are each true" with scenarios {
 
 test "the sale goes on while a count waits for a slow server" with scenarios {
   with_sale(() => {
-    (count, _, (early, late)) = tasks.all(
-      () => run_command("fleet --rounds 1"),
+    began = Clock.monotonic()
+    ((count, time), _, (early, late)) = tasks.all(
+      () => (run_command("fleet --rounds 1"), Clock.monotonic() - began),
       () => host("west").pause(3s),
-      () => (sold_at_east_after(500ms), sold_at_east_after(2s)),
+      () => (trade_at_east_after(500ms), trade_at_east_after(2s)),
     )
 
     expect_true_count(count)
-    expect early != late
+    expect time > 2500ms  // So the round was open all that while.
+    expect early.sold < late.sold and early.sent < late.sent and early.received < late.received
   })
 }
 
-fn sold_at_east_after(time: Duration) -> protocol.Counts {
+// The units that east has sold, and the transfers that it has sent to north and had from it.
+data Trade { sold: Int, sent: Int, received: Int }
+
+fn trade_at_east_after(time: Duration) -> Trade {
   wait(time)
   saved = host("east").read_file("books/books.json") else panic("east has saved its books")
-  json.parse(saved).at("sold").decode<protocol.Counts>()
+  books = json.parse(saved)
+  Trade {
+    sold: books.at("sold").decode<protocol.Counts>().values().sum(),
+    sent: books.at("sent").at("north").at("last").decode<Int>(),
+    received: books.at("received").at("north").at("last").decode<Int>(),
+  }
 }
 
 test "transfers that are held up on a link are counted as in transit" with scenarios {
@@ -195,6 +205,33 @@ test "an early round names a frozen server, and not those that wait for it" with
       "round 1: north is missing: it didn't answer in time",
       "round 2: north is missing: it didn't answer in time",
     ])
+  })
+}
+
+test "a stand-in drops a round after ten minutes" with scenarios {
+  with_sale(slow_tick, () => {
+    host("east").block_traffic_to(host("west"))
+    began = Clock.monotonic()
+    expect run_command("fleet --rounds 1 --timeout 1h")
+      == no_count(["round 1: west is missing: it gave up the round (it was dropped)"])
+    expect 10m <= Clock.monotonic() - began < 10m + 5s
+  })
+}
+
+test "a stand-in that starts again takes no new stock, and no other fleet" with scenarios {
+  with_sale(() => {
+    west = host("west")
+    west.kill()
+    west.write_file("smaller", `{"east": "east:7000", "west": "west:7000"}`)
+    options = "--listen 0.0.0.0:7000 --data books --stock tea=7"
+    for fleet_and_name in ["smaller west", "fleet east"] {
+      refusal = west.run_command("{fleet_and_name} {options}", program: "region")
+      expect refusal.exit_code == 1
+        and refusal.stderr.contains("another server's, or another fleet's")
+    }
+
+    _ = west.start_command("fleet west {options}", program: "region")
+    expect_true_count(run_command("fleet"))
   })
 }
 
