@@ -92,15 +92,41 @@ pub fn Audit.new(snapshot: Snapshot) -> Audit {
     }
   }
 
-  var servers = Map<Text, Tally>(), links = Map<Link, Tally>()
+  Audit { servers: balance_servers(snapshot), links: balance_links(snapshot) }
+}
+
+fn balance_servers(snapshot: Snapshot) -> Map<Text, Tally> {
+  claim every server: Text { result.has(server) == snapshot.pieces.has(server) }
+  claim every server, gains in result {
+    gains.has_no_zeros() and every product: Text {
+      gains.units(product) == server_gain(snapshot.pieces[server], product)
+    }
+  }
+
+  var servers = Map<Text, Tally>()
   for server, piece in snapshot.pieces { servers[server] = balance_server(piece) }
+  servers
+}
+
+fn balance_links(snapshot: Snapshot) -> Map<Link, Tally> {
+  claim every to, piece in snapshot.pieces {
+    every from, _ in piece.state.received { result.has(Link { from, to }) }
+  }
+
+  claim every link, gains in result {
+    gains.has_no_zeros() and every product: Text {
+      gains.units(product) == link_gain(snapshot.pieces, link.from, link.to, product)
+    }
+  }
+
+  var links = Map<Link, Tally>()
   for to, piece in snapshot.pieces {
     for from, _ in piece.state.received {
       links[Link { from, to }] = balance_link(snapshot, from, to)
     }
   }
 
-  Audit { servers, links }
+  links
 }
 
 fn balance_server(piece: Piece) -> Tally {

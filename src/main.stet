@@ -5,7 +5,7 @@ import settings
 import system
 import uuid
 import /share/fleet { Server }
-import ./audit { Audit, books_balance }
+import ./audit { Audit, books_balance, gain_at }
 import ./problems
 import ./report
 import ./round
@@ -82,6 +82,12 @@ fn print_count(snapshot: Snapshot) -> Exit {
     == if io.write_stdout failed _ { 4 } else if books_balance(snapshot) { 0 } else { 1 }
 
   findings = Audit(snapshot).findings()
+
+  // Any one finding shows that the books don't balance.
+  prove findings.is_empty() == books_balance(snapshot) by {
+    prove if findings.first() is some(first) { gain_at(snapshot, first.place, first.product) != 0 }
+  }
+
   text = report.render(snapshot.round, snapshot.pieces.size, totals.add_up(snapshot), findings)
   io.write_stdout(text) catch e {
     say("the report is incomplete: {e}")
