@@ -9,6 +9,8 @@ pub data Server { name: Text, address: settings.Peer }
 pub type Addresses = Map<Text, system.Setting>
 
 pub fn servers_of(addresses: Addresses) -> List<Server> {
+  claim if succeeds { result.map(server => server.name) == addresses.keys() }
+
   if addresses.is_empty() { fail error.other("the fleet file lists no servers") }
 
   var servers = List<Server>()
