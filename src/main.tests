@@ -246,6 +246,15 @@ test "every missing server is named, but not one that's only waiting for them" w
   })
 }
 
+// East never joined this round, so west waits for its marker in vain.
+test "a state of another round or server doesn't get the blame put on a peer" with scenarios {
+  (east, problem) = each(
+    ("stale", "east is missing: it answered for another round"),
+    ("impostor", "east is missing: north answered at its address"),
+  )
+  with_tool(() => { expect count_with(east, "stall") == no_count([problem]) })
+}
+
 test "a server that the fleet file leaves out is named" with scenarios {
   with_tool(() => {
     write_file("fleet", `{"east": "east:7000"}`)
