@@ -11,6 +11,7 @@ import ./main
 type Name = east | west | north | south
 
 // What a server does in every round. A sound one sends a log for each marker that reaches it.
+// Only one that gives its own state for the round has sent its markers.
 table Conduct | gives_state: Bool | trouble: Str {
   sound       | true              | ""
   down        | false             | "connection refused"
@@ -18,6 +19,8 @@ table Conduct | gives_state: Bool | trouble: Str {
   hangs_up    | true              | "it hung up before its piece was complete"
   gives_up    | true              | "it gave up the round (busy)"
   repeats     | true              | "its reply made no sense (the state came twice)"
+  stale       | false             | "it answered for another round"
+  impostor    | false             | "staging answered at its address"
 }
 
 type Wire = open | blocked | absent
@@ -66,9 +69,10 @@ fn unused_links(peers: [Name]) -> Map<Text, Flow> {
 }
 
 fn Plan.replies(self, name: Name, round: Str) -> List<Reply> {
+  conduct = @node(name).conduct
   state = Reply.state(State {
-    round,
-    server: name.name,
+    round: if conduct is :stale { "old" } else { round },
+    server: if conduct is :impostor { "staging" } else { name.name },
     stocked: Map(),
     held: Map(),
     sold: Map(),
@@ -80,8 +84,8 @@ fn Plan.replies(self, name: Name, round: Str) -> List<Reply> {
     Reply.log(LinkLog { round, from: from.name, last_sent: 0, transfers: [] })
   })
 
-  match @node(name).conduct {
-    :sound => [state] + logs
+  match conduct {
+    :sound | :stale | :impostor => [state] + logs
     :down | :silent => []
     :hangs_up => [state]
     :gives_up => [state, :spoiled(Spoiled { reason: "busy" })]

@@ -38,6 +38,9 @@ pub fn run(servers: [Server], round: Str, timeout: Duration, is_last: Bool) -> S
     every server in servers { result.pieces.has(server.name) }
   }
 
+  // Only a server's own state, given in this round, has a say in who is missing.
+  claim before Heard.record(server, state) { state.server == server and state.round == round }
+
   // Every server that's found to be missing is in the failure.
   claim every missing_servers(_, _) returned missing {
     every unlisted_servers(_, _) returned unlisted {
