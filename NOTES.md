@@ -27,6 +27,8 @@
 - A server that the fleet file leaves out is missing, up or down, if a state given in that round lists
   a link to or from it, even if the rest of that piece never came. It's named once in a round, after
   any listed servers.
+- A server is missing if the state that comes from its address is of another round, or has another
+  name. That state doesn't count as given.
 - A server that gave its state, and waits only for the markers of missing servers, isn't named in any
   round. One that also waits for a server that answered is named, with all that it waits for.
 - A round is dropped at its first trouble, so its messages may name only that server, and states that

@@ -166,13 +166,13 @@ table Failure    | act: Str         | problem: Str {
   babble         | "babble"         | "west is missing: its reply made no sense (must be JSON, but has a syntax error at byte 0)"
   repeat         | "repeat"         | "west is missing: its reply made no sense (the state came twice)"
   give_up        | "give_up"        | `west is missing: it gave up the round (busy\x0aforged)`
-  stale          | "stale"          | "rejected: west sent a piece of another round"
+  stale          | "stale"          | "west is missing: it answered for another round"
   stale_log      | "stale_log"      | "rejected: west sent a piece of another round"
   early          | "early"          | "rejected: west received transfer 4 from east, which had only sent 3"
   refuse         | "refuse"         | "west is missing: it gave up the round (busy)"
   log_first      | "log_first"      | "west is missing: its reply made no sense (a log came before the state)"
   stray_log      | "stray_log"      | "west is missing: its reply made no sense (a log for the link from north wasn't expected)"
-  impostor       | "impostor"       | "rejected: north answered at west's address"
+  impostor       | "impostor"       | "west is missing: north answered at its address"
   one_ended      | "one_ended"      | "rejected: only one end knows of the link from west to east"
   wrong_marker   | "wrong_marker"   | "rejected: the marker on the link from east to west doesn't match its sender's state"
   logged_twice   | "logged_twice"   | "rejected: transfer 2 is repeated or out of order on the link from east to west"

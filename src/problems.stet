@@ -19,6 +19,8 @@ fn describe_trouble(server: Str, trouble: Trouble) -> Text {
     :hung_up => "{server} is missing: it hung up before its piece was complete"
     :garbled(reason) => "{server} is missing: its reply made no sense ({reason})"
     :gave_up(reason) => "{server} is missing: it gave up the round ({reason})"
+    :impostor(answered) => "{server} is missing: {answered} answered at its address"
+    :stale => "{server} is missing: it answered for another round"
     :no_logs(senders) =>
       "{server} is missing: no log came in time for what it gets from {senders.join(", ")}"
     :canceled => "{server} was cut short"

@@ -17,6 +17,8 @@ pub type Trouble =
   | hung_up
   | garbled(reason: Text)
   | gave_up(reason: Text)
+  | impostor(answered: Text)
+  | stale
   | no_logs(from: List<Text>)
   | canceled
 
@@ -47,6 +49,9 @@ pub fn collect(server: Server, round: Str, timeout: Duration, on_state: fn(State
     :spoiled(spoiled) => fail Trouble.gave_up(spoiled.reason)
   }
 
+  // Any other state says nothing of this server's links, or of whether it has sent its markers.
+  if state.server != server.name { fail Trouble.impostor(state.server) }
+  if state.round != round { fail Trouble.stale }
   on_state(state)
 
   // The logs come in any order, as their links' markers arrive.
