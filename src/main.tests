@@ -4,7 +4,7 @@ import net
 import streams
 import tasks
 import server/scenarios {
-  CommandResult, becomes_true, host, main_host, run_command, wait, write_file,
+  CommandResult, becomes_true, heal_network, host, main_host, run_command, wait, write_file,
 }
 import /share/protocol { Flow, Reply, Request, Spoiled }
 import ./samples { sample_pieces }
@@ -154,6 +154,24 @@ test "servers are asked at the same time" with scenarios {
     began = Clock.monotonic()
     expect count_with("slow", "slow").exit_code == 0
     expect Clock.monotonic() - began < 9s
+  })
+}
+
+test "a server has all of the timeout to be reached, and no more" with scenarios {
+  (outage, due) =
+    each((15s, ""), (45s, no_count(["west is missing: it didn't answer in time"]).stderr))
+  with_tool(() => {
+    for name in ["east", "west"] {
+      _ = host(name).start_command("{name} ok", program: "scripted")
+    }
+
+    host("west").block_traffic_to(main_host())
+    wait(100ms)
+    count = main_host().start_command("fleet --rounds 1 --timeout 40s")
+    wait(outage)
+    heal_network()
+    expect count.wait_for_exit(20s) == if due.is_empty() { 0 } else { 3 }
+    expect count.stderr() == due
   })
 }
 
