@@ -41,7 +41,7 @@ pub fn collect(server: Server, round: Str, timeout: Duration, on_state: fn(State
     every from, log in result.logs { log.from == from and result.state.received.has(from) }
   }
 
-  connection = tasks.limit_waits(timeout, () => open(server, round)) catch e { fail trouble_of(e) }
+  connection = open(server, round, timeout) catch e { fail trouble_of(e) }
   var lines = streams.LineReader.new(system.no_limit)
   state = match take next_reply(connection, edit lines, timeout) {
     :state(first) => first
@@ -78,9 +78,10 @@ pub fn collect(server: Server, round: Str, timeout: Duration, on_state: fn(State
   Piece { state, logs }
 }
 
-fn open(server: Server, round: Str) -> net.Conn {
-  connection = net.connect(server.address.host, server.address.port)
-  connection.add("{json.encode(Request.start(Start { round }))}\n")
+fn open(server: Server, round: Str, timeout: Duration) -> net.Conn {
+  connection = net.connect_within(server.address.host, server.address.port, timeout)
+  request = json.encode(Request.start(Start { round }))
+  tasks.limit_waits(timeout, () => connection.add("{request}\n"))
   connection
 }
 
