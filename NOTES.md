@@ -29,6 +29,8 @@
   any listed servers.
 - A server is missing if the state that comes from its address is of another round, or has another
   name. That state doesn't count as given.
+- A server that this machine can't dial, as when it's out of open files, spoils the round. It's named
+  as not asked, and not as missing. A count needs an open file for each server.
 - A server that gave its state, and waits only for the markers of missing servers, isn't named in any
   round. One that also waits for a server that answered is named, with all that it waits for.
 - A round is dropped at its first trouble, so its messages may name only that server, and states that

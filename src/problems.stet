@@ -14,6 +14,7 @@ pub fn describe(problem: Problem) -> Text {
 
 fn describe_trouble(server: Str, trouble: Trouble) -> Text {
   match trouble {
+    :not_asked(reason) => "{server} wasn't asked, through a fault on this machine: {reason}"
     :unreachable(reason) => "{server} is missing: {reason}"
     :silent => "{server} is missing: it didn't answer in time"
     :hung_up => "{server} is missing: it hung up before its piece was complete"

@@ -12,6 +12,7 @@ import ./snapshot { Piece }
 
 // Why a server's piece didn't come.
 pub type Trouble =
+  | not_asked(reason: Text)
   | unreachable(reason: Text)
   | silent
   | hung_up
@@ -104,6 +105,7 @@ fn trouble_of(failure: error.Error) -> Trouble {
     :timed_out => :silent
     :gone => :hung_up
     :stopped => :canceled
+    :busy | :denied => :not_asked("{failure.reason}")
     else => :unreachable("{failure.reason}")
   }
 }
