@@ -208,6 +208,17 @@ test "an early round names a frozen server, and not those that wait for it" with
   })
 }
 
+// The count comes between two ticks, so joining the round is the first thing that west can't save.
+test "a stand-in whose disk hangs is named, and its peers aren't" with scenarios {
+  with_sale(slow_tick, () => {
+    wait(500ms)
+    host("west").set_disk_fault(:stalled("books"))
+    count = run_command("fleet --rounds 1 --timeout 1s")
+    host("west").set_disk_fault(:ok)
+    expect count == no_count(["round 1: west is missing: it didn't answer in time"])
+  })
+}
+
 test "a stand-in drops a round after ten minutes" with scenarios {
   with_sale(slow_tick, () => {
     host("east").block_traffic_to(host("west"))
