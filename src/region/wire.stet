@@ -28,6 +28,11 @@ pub fn keep_sending(name: Str, peer: Server) {
 }
 
 fn send_outbox(name: Str, peer: Server) {
+  // No message leaves until it's saved.
+  claim before net.Conn.add(_, _) {
+    after Shop.outbox returned _ { shop.wait_until_saved returned _ }
+  }
+
   connection = net.connect(peer.address.host, peer.address.port)
   connection.add("{json.encode(Greeting.link(Sender { from: name }))}\n")
   var lines = streams.LineReader.new(system.no_limit)
@@ -41,6 +46,12 @@ fn send_outbox(name: Str, peer: Server) {
 }
 
 pub fn answer(connection: net.Conn, peers: [Server]) {
+  // No message is confirmed, and no state is given, until it's saved.
+  claim before net.Conn.add(_, _) {
+    after Shop.deliver returned _ { shop.wait_until_saved returned _ }
+      and after Shop.join returned some(_) { shop.wait_until_saved returned _ }
+  }
+
   var lines = streams.LineReader.new(system.no_limit)
   if not connection.next_line(edit lines) { return }
 
