@@ -103,7 +103,7 @@ pub fn keep_saving(file: Path) {
   }
 }
 
-// Waits until every change so far is on the disk. A peer mustn't hear of one that a crash can undo.
+// Waits until every change so far is on the disk. Nobody may hear of one that a crash can undo.
 pub fn wait_until_saved() {
   version = Shop.version()
   if not changed.wait_until(forever, () => Shop.saved_version() >= version) { fail NoAnswer {} }

@@ -76,6 +76,7 @@ fn report_round(connection: net.Conn, round: Str) {
   Net.cancel_on_close(connection, true)
 
   state = Shop.join(round, Clock.now()) else return give_up(connection)
+  shop.wait_until_saved()
   link_count = state.received.size
   send(connection, :state(state))
   for index in 0..link_count {
