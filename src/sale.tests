@@ -1,6 +1,9 @@
 // Runs the real command against three stand-in servers, on simulated machines, during their sale.
 import json
+import net
 import sim { FaultKind }
+import streams
+import system
 import tasks
 import server/scenarios {
   CommandResult, heal_network, host, main_host, run_command, wait, write_file,
@@ -15,13 +18,30 @@ const names: List<Text> = ["east", "west", "north"]
 const busy_tick = 50ms
 const slow_tick = 1s
 
+// Some other program at a server's port, which answers every line with its argument.
+fn stranger() -> u8 {
+  listener = net.listen("0.0.0.0", 7000) catch e { panic("{e}") }
+  _ = tasks.workers(
+    () => listener.next_client(),
+    connection => {
+      answer_each_line(connection, Env.args().first() else "") catch _ {}  // Its peer may hang up.
+    },
+  )
+  0
+}
+
+fn answer_each_line(connection: net.Conn, answer: Str) {
+  var lines = streams.LineReader.new(system.no_limit)
+  while connection.next_line(edit lines) { connection.add("{answer}\n") }
+}
+
 // The scene begins when the sale has run for a second, since a service takes that long to start.
 fn with_sale(tick: Duration = busy_tick, scene: fn()) {
   scenarios.run(
     main.main,
     autostart: false,
     files: [("fleet", fleet)],
-    other_programs: _ => region.main(),
+    other_programs: program => if program == "stranger" { stranger() } else { region.main() },
     () => {
       for name in names { host(name).write_file("fleet", fleet) }
       _ = tasks.map(
@@ -244,6 +264,23 @@ test "a stand-in that starts again takes no new stock, and no other fleet" with 
     _ = west.start_command("fleet west {options}", program: "region")
     expect_true_count(run_command("fleet"))
   })
+}
+
+// While west is down, this command has its port. The others go on passing stock to it.
+fn expect_no_loss_to(program: Str, arguments: Str) {
+  with_sale(() => {
+    west = host("west")
+    west.kill()
+    _ = west.start_command(arguments, program: program)
+    wait(1s)
+    west.kill()
+    west.start()
+    expect_true_count(run_command("fleet"))
+  })
+}
+
+test "no stock is lost to a web server that has a stand-in's port" with scenarios {
+  expect_no_loss_to("stranger", "HTTP/1.0_400")
 }
 
 // The scene begins just after a tick, while that tick's transfers are on their way.
