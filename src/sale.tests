@@ -283,6 +283,15 @@ test "no stock is lost to a web server that has a stand-in's port" with scenario
   expect_no_loss_to("stranger", "HTTP/1.0_400")
 }
 
+test "a transfer is kept until the server that it's for has confirmed it" with scenarios {
+  (program, arguments) = each(
+    ("region", "fleet north --listen 0.0.0.0:7000 --data other --tick 1h"),
+    ("stranger", ""),
+    ("stranger", "okay"),
+  )
+  expect_no_loss_to(program, arguments)
+}
+
 // The scene begins just after a tick, while that tick's transfers are on their way.
 fn with_transfers_on_the_way(tick: Duration, scene: fn()) {
   with_sale(tick, () => {
