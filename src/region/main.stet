@@ -80,7 +80,9 @@ fn run(options: Options) {
       () => tasks.workers(
         () => listener.next_client(),
         connection => {
-          wire.answer(connection, peers) catch e { Log.line("region: a connection ended: {e}") }
+          wire.answer(connection, name, peers) catch e {
+            Log.line("region: a connection ended: {e}")
+          }
         },
       ),
     )

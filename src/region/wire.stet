@@ -12,10 +12,11 @@ import ./shop { Shop, changed }
 
 const confirm_timeout = 5s
 const reconnect_delay = 200ms
+const confirmation = "ok"
 
 // A connection's first line. After `link`, each line is a list of messages, and is confirmed.
-type Greeting = start(Start) | link(Sender)
-data Sender { from: Text }
+type Greeting = start(Start) | link(Ends)
+data Ends { from: Text, to: Text }
 
 Greeting is Json { tag = :member("type") }
 
@@ -34,18 +35,19 @@ fn send_outbox(name: Str, peer: Server) {
   }
 
   connection = net.connect(peer.address.host, peer.address.port)
-  connection.add("{json.encode(Greeting.link(Sender { from: name }))}\n")
+  connection.add("{json.encode(Greeting.link(Ends { from: name, to: peer.name }))}\n")
   var lines = streams.LineReader.new(system.no_limit)
   while changed.wait_until(forever, () => not Shop.outbox(peer.name).is_empty()) {
     batch = Shop.outbox(peer.name)
     shop.wait_until_saved()
     connection.add("{json.encode(batch)}\n")
     if not tasks.limit_waits(confirm_timeout, () => connection.next_line(edit lines)) { return }
+    error.check(lines.line() == confirmation.bytes, "something else is at that address")
     Shop.confirm(peer.name, batch.size)
   }
 }
 
-pub fn answer(connection: net.Conn, peers: [Server]) {
+pub fn answer(connection: net.Conn, name: Str, peers: [Server]) {
   // No message is confirmed, and no state is given, until it's saved.
   claim before net.Conn.add(_, _) {
     after Shop.deliver returned _ { shop.wait_until_saved returned _ }
@@ -57,12 +59,13 @@ pub fn answer(connection: net.Conn, peers: [Server]) {
 
   match json.decode<Greeting>(lines.line()) {
     :start(start) => report_round(connection, start.round)
-    :link(Sender { from }) => {
+    :link(Ends { from, to }) => {
+      error.check(to == name, "that link is to another server")
       error.check(peers.any(peer => peer.name == from), "that server isn't in the fleet")
       while connection.next_line(edit lines) {
         Shop.deliver(from, json.decode<List<Message>>(lines.line()), Clock.now())
         shop.wait_until_saved()
-        connection.add("ok\n")
+        connection.add("{confirmation}\n")
       }
     }
   }
