@@ -266,6 +266,30 @@ test "a stand-in that starts again takes no new stock, and no other fleet" with 
   })
 }
 
+test "a stand-in refuses saved books that lack one part of a link" with scenarios {
+  part = each("sent", "received", "outboxes")
+  with_sale(() => {
+    west = host("west")
+    west.kill()
+    books = west.read_file("books/books.json") else panic("west has saved its books")
+    west.write_file("books/books.json", books.replace("\"{part}\":\{\"east", "\"{part}\":\{\"x"))
+    process = west.start_command("fleet west --listen 0.0.0.0:7000 --data books", program: "region")
+    expect process.wait_for_exit(5s) == 1 and process.stderr().starts_with("region: ")
+  })
+}
+
+test "stand-ins with the largest stock that there is go on running" with scenarios {
+  with_sale(() => {
+    for name in names { host(name).kill() }
+    options = "--listen 0.0.0.0:7000 --data full --stock tea={Int.max_value()} --tick {busy_tick}"
+    processes =
+      names.map(name => host(name).start_command("fleet {name} {options}", program: "region"))
+    wait(5s)
+    expect processes.all(process => process.exit_code() is none)
+    expect run_command("fleet").exit_code == 0
+  })
+}
+
 // While west is down, this command has its port. The others go on passing stock to it.
 fn expect_no_loss_to(program: Str, arguments: Str) {
   with_sale(() => {
