@@ -1,4 +1,6 @@
 // A stand-in server's stock and links. All of this is saved, and so outlasts a crash.
+must only panic explicitly
+
 import json { Json }
 import /share/protocol { Counts, Flow, State, Transfer, Units }
 
