@@ -44,4 +44,6 @@
 - A product has a row of totals if some server lists it as held, sold, stocked or in a log, even with
   zero units. One that's only in a link's running totals has none, but can have findings.
 - The stand-in server uses `--stock` only at its first start, refuses saved books if the fleet's
-  names have changed, and drops a round that's still uncollected after ten minutes.
+  names have changed, and drops a round that's still uncollected after ten minutes. It skips a sale
+  or a transfer that would take one of its figures past 2^63 - 1, and leaves an incoming one with its
+  sender until there's room.

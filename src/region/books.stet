@@ -1,6 +1,7 @@
 // A stand-in server's stock and links. All of this is saved, and so outlasts a crash.
 must only panic explicitly
 
+import error
 import json { Json }
 import /share/protocol { Counts, Flow, State, Transfer, Units }
 
@@ -19,6 +20,11 @@ pub type Books {
   received: Map<Text, Flow>,
   pub readonly outboxes: Map<Text, List<Message>>,  // What each peer has yet to confirm.
 }
+  // Each peer has a link each way, and an outbox. Saved books are tested for this as they're read.
+  claim every peer, _ in @outboxes { @sent.has(peer) and @received.has(peer) }
+  claim every peer, _ in @sent { @outboxes.has(peer) }
+  claim every peer, _ in @received { @outboxes.has(peer) }
+
   // Trading neither makes nor loses a unit. Books that were edited by hand keep their difference.
   claim every method {
     every product: Text { @gain(product) == (old self).gain(product) }
@@ -44,19 +50,29 @@ pub fn Books.new(name: Str, peers: [Text], stock: Counts) -> Books {
   Books { name, stocked: stock, held: stock, sold: Map(), sent: unused, received: unused, outboxes }
 }
 
-// Sells one unit, if there is one.
-pub fn Books.sell(edit self, product: Str) {
-  if withdraw(edit @held, product, 1) { @sold.get_or_insert(product, 0) += 1 }
+// Returns none if the count has no room for that many more.
+fn count_plus(counts: Counts, product: Str, units: Units) -> Units? {
+  Units.of(try (counts.get(product) else 0).checked_add(units))
 }
 
-// Passes an allowance to a peer, if that many units are held.
+// Sells one unit, if there is one and the books have room to record it.
+pub fn Books.sell(edit self, product: Str) {
+  sold = count_plus(@sold, product, 1) else return
+  if withdraw(edit @held, product, 1) { @sold[product] = sold }
+}
+
+// Passes an allowance to a peer, if that many units are held and the books have room to record it.
 pub fn Books.pass_on(edit self, to: Str, product: Str, units: Units) {
-  if not withdraw(edit @held, product, units) { return }
+  require @outboxes.has(to)
 
   edit flow = @sent[to]
-  flow.last += 1
-  flow.units.get_or_insert(product, 0) += units
-  @outboxes[to].push(:transfer(Transfer { number: flow.last, product, units }))
+  number = flow.last.checked_add(1) else return
+  sent = count_plus(flow.units, product, units) else return
+  if not withdraw(edit @held, product, units) { return }
+
+  flow.last = number
+  flow.units[product] = sent
+  @outboxes[to].push(:transfer(Transfer { number, product, units }))
 }
 
 fn withdraw(edit counts: Counts, product: Str, units: Units) -> Bool {
@@ -66,19 +82,32 @@ fn withdraw(edit counts: Counts, product: Str, units: Units) -> Bool {
   true
 }
 
-// Returns false for a transfer that it already has. One is sent again until it's confirmed.
+// Returns false for a transfer that it already has, and fails if it has no room for it. One is sent
+// again until it's confirmed.
 pub fn Books.receive(edit self, from: Str, transfer: Transfer) -> Bool {
+  require @outboxes.has(from)
+
   edit flow = @received[from]
   if transfer.number <= flow.last { return false }
 
+  product = transfer.product
+  (some(received), some(held)) = (
+    count_plus(flow.units, product, transfer.units),
+    count_plus(@held, product, transfer.units),
+  ) else fail error.other("the books have no room for a transfer")
+
   flow.last = transfer.number
-  flow.units.get_or_insert(transfer.product, 0) += transfer.units
-  @held.get_or_insert(transfer.product, 0) += transfer.units
+  flow.units[product] = received
+  @held[product] = held
   true
 }
 
 // The peer has saved the first `count` messages of its outbox.
-pub fn Books.confirm(edit self, to: Str, count: Size) { @outboxes[to].remove_range(0, count) }
+pub fn Books.confirm(edit self, to: Str, count: Size) {
+  require @outboxes.has(to) and count <= @outboxes[to].size
+
+  @outboxes[to].remove_range(0, count)
+}
 
 // Records the state and queues a marker on every link, in one step, so nothing comes between them.
 pub fn Books.cut(edit self, round: Str) -> State {

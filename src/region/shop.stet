@@ -1,4 +1,5 @@
 // The state that a stand-in server's tasks share. No method waits, so a count never stops the sale.
+import error
 import io
 import json
 import tasks
@@ -58,9 +59,9 @@ fn Region.outbox(self, to: Str) -> List<Message> { @books.outboxes[to] }
 
 fn Region.confirm(edit self, to: Str, count: Size) { @books.confirm(to, count) }
 
-fn Region.deliver(edit self, from: Str, messages: [Message], now: Moment) {
+fn Region.deliver(edit self, from: Str, messages: [Message], now: Moment) fails error.Error {
+  @touch()  // This comes first, since a refused transfer doesn't undo the messages before it.
   for message in messages { @recorder.deliver(edit @books, from, message, now) }
-  @touch()
 }
 
 // Returns the state that it recorded for the round, or none if it has dropped that round.
