@@ -53,6 +53,17 @@ test "products whose names print alike still have a row each" {
     """)
 }
 
+test "units that moved to a name with a stray space or mark aren't shown as tea's" {
+  (name, shown) = each(("tea ", `"tea "`), ("tea\u{200e}", `"tea\u200e"`))
+  report = report_after(pieces => {
+    pieces["east"].state.held["tea"] -= 1
+    pieces["east"].state.held[name] = 1
+  })
+
+  findings = report.lines().filter(line => line.ends_with("at east"))
+  expect findings.size == 2 and findings[0].starts_with("tea ") and findings[1].starts_with(shown)
+}
+
 test "a product with only zeros has a row, and one that's only in a link's total has none" {
   report = report_after(pieces => {
     pieces["east"].state.sold["cup"] = 0
