@@ -39,8 +39,9 @@
   for all of them, and names every one that didn't answer. A rejection gives only the first misfit.
 - The pause between rounds starts at up to a second, and doubles to at most ten.
 - A count in a reply is a whole number from 0 to 2^63 - 1. Any other spoils the round.
-- Names of products and servers are compared exactly, so "Tea" and "tea" are two products. Names
-  that differ only in control characters or invisible marks may print alike, each in its own row.
+- Names of products and servers are compared exactly, so "Tea" and "tea" are two products. A name
+  that's empty, begins with a quote, has a space at either end or has an invisible character is printed
+  as a JSON string, such as `"tea\u200e"`. Letters that merely look alike are printed as they are.
 - A product has a row of totals if some server lists it as held, sold, stocked or in a log, even with
   zero units. One that's only in a link's running totals has none, but can have findings.
 - The stand-in server uses `--stock` only at its first start, refuses saved books if the fleet's

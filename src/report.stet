@@ -1,6 +1,7 @@
 // Lays out a finished count for a person to read.
 import unicode
 import ./audit { Finding, Place }
+import ./names { show }
 import ./totals { Totals }
 
 type Row = List<Text>
@@ -38,9 +39,10 @@ fn findings_table(findings: [Finding]) -> Text {
   unicode.format_table(findings_rows(findings), [:left, :right, :left])
 }
 
-spec fn shows_totals(row: Row, totals: Totals) -> Bool {
-  [product, held, sold, in_transit, total, stocked] = row else return false
-  held == signed_decimal(totals.held.units(product))
+spec fn shows_totals(row: Row, totals: Totals, product: Str) -> Bool {
+  [name, held, sold, in_transit, total, stocked] = row else return false
+  name == show(product)
+    and held == signed_decimal(totals.held.units(product))
     and sold == signed_decimal(totals.sold.units(product))
     and in_transit == signed_decimal(totals.in_transit.units(product))
     and stocked == signed_decimal(totals.stocked.units(product))
@@ -51,12 +53,12 @@ spec fn shows_totals(row: Row, totals: Totals) -> Bool {
 
 // Below the header, each product has one row, in order.
 spec fn lists_totals(rows: [Row], totals: Totals) -> Bool {
-  rows.first() == totals_header
-    and every i in 1..rows.size { shows_totals(rows[i], totals) }
-    and every i in 2..rows.size { rows[i - 1][0] < rows[i][0] }
-    and every product: Text {
-      totals.has(product) == any i in 1..rows.size { rows[i][0] == product }
-    }
+  products = totals.products()
+  rows.size == products.size + 1
+    and rows[0] == totals_header
+    and every i, product in products { shows_totals(rows[i + 1], totals, product) }
+    and every i in 1..products.size { products[i - 1] < products[i] }
+    and every product: Text { totals.has(product) == products.has(product) }
 }
 
 fn totals_rows(totals: Totals) -> List<Row> {
@@ -66,10 +68,10 @@ fn totals_rows(totals: Totals) -> List<Row> {
 }
 
 fn totals_row(totals: Totals, product: Str) -> Row {
-  claim shows_totals(result, totals) and result[0] == product
+  claim shows_totals(result, totals, product)
 
   [
-    product,
+    show(product),
     "{totals.held.units(product)}",
     "{totals.sold.units(product)}",
     "{totals.in_transit.units(product)}",
@@ -81,11 +83,11 @@ fn totals_row(totals: Totals, product: Str) -> Row {
 spec fn shows_finding(row: Row, finding: Finding) -> Bool {
   [product, units, what] = row else return false
   verb = if finding.gain > 0 { "appeared" } else { "vanished" }
-  product == finding.product
+  product == show(finding.product)
     and units == signed_decimal(max(finding.gain, -finding.gain))
     and match finding.place {
-      :server(server) => what == "{verb} at {server}"
-      :link(link) => what == "{verb} on the way from {link.from} to {link.to}"
+      :server(server) => what == "{verb} at {show(server)}"
+      :link(link) => what == "{verb} on the way from {show(link.from)} to {show(link.to)}"
     }
 }
 
@@ -107,12 +109,12 @@ fn finding_row(finding: Finding) -> Row {
 
   gain = finding.gain
   (units, verb) = if gain > 0 { (gain, "appeared") } else { (-gain, "vanished") }
-  [finding.product, "{units}", "{verb} {describe(finding.place)}"]
+  [show(finding.product), "{units}", "{verb} {describe(finding.place)}"]
 }
 
 fn describe(place: Place) -> Text {
   match place {
-    :server(server) => "at {server}"
-    :link(link) => "on the way from {link.from} to {link.to}"
+    :server(server) => "at {show(server)}"
+    :link(link) => "on the way from {show(link.from)} to {show(link.to)}"
   }
 }

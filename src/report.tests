@@ -45,11 +45,11 @@ test "a product's name can't forge a row or drive the terminal" {
   expect not report.contains("\ntea 9") and not report.contains("\u{1b}")
 }
 
-test "products whose names print alike still have a row each" {
+test "products whose names differ by an invisible mark have a row each" {
   report = report_after(pieces => pieces["east"].state.held["tea\u{200e}"] = 1)
   expect report.contains("""
-    tea        76    12          12    100      100
-    tea         1     0           0      1        0
+    tea            76    12          12    100      100
+    "tea\\u200e"     1     0           0      1        0
     """)
 }
 

@@ -8,6 +8,7 @@ import system
 import tasks
 import /share/fleet { Server }
 import /share/protocol { LinkLog, Reply, Request, Start, State }
+import ./names
 import ./snapshot { Piece }
 
 // Why a server's piece didn't come.
@@ -66,7 +67,7 @@ pub fn collect(server: Server, round: Str, timeout: Duration, on_state: fn(State
       :log(log) => {
         from = copy log.from
         if logs.has(from) or not state.received.has(from) {
-          fail Trouble.garbled("a log for the link from {from} wasn't expected")
+          fail Trouble.garbled("a log for the link from {names.show(from)} wasn't expected")
         }
 
         logs[from] = log
