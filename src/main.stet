@@ -46,6 +46,10 @@ fn take_snapshot(servers: [Server], rounds: Rounds, timeout: Duration) -> Snapsh
     every server in servers { taken.pieces.has(server.name) }
   }
 
+  // A good round is never passed over.
+  claim round.run called
+  claim if round.run returned _ { result is not none }
+
   // The snapshot is just what the last round gave, so nothing of a spoiled one is kept.
   claim if result is some(taken) {
     last round.run returned last_taken and identical(last_taken, taken)

@@ -38,6 +38,19 @@ pub fn run(servers: [Server], round: Str, timeout: Duration, is_last: Bool) -> S
     every server in servers { result.pieces.has(server.name) }
   }
 
+  // A round with nobody missing is judged by its pieces alone.
+  claim any missing_servers(_, _) returned missing {
+    any unlisted_servers(_, _) returned unlisted {
+      if missing.size + unlisted.size == 0 {
+        if succeeds {
+          last snapshot.assemble returned taken and identical(taken, result)
+        } else {
+          snapshot.assemble failed _
+        }
+      }
+    }
+  }
+
   // Only a server's own state, given in this round, has a say in who is missing.
   claim before Heard.record(server, state) { state.server == server and state.round == round }
 

@@ -97,6 +97,13 @@ fn Region.mark_saved(edit self, version: Int) {
 
 // Saves the books whenever they've changed, until it's canceled or a save fails.
 pub fn keep_saving(file: Path) {
+  claim before Shop.mark_saved(version) {
+    last Shop.encode returned encoded
+      and encoded.0 == version
+      and last io.save(_, bytes, _) returned _
+      and bytes == encoded.1.bytes
+  }
+
   while changed.wait_until(forever, () => Shop.version() > Shop.saved_version()) {
     (version, text) = Shop.encode()
     io.save(file, text)
@@ -106,6 +113,12 @@ pub fn keep_saving(file: Path) {
 
 // Waits until every change so far is on the disk. Nobody may hear of one that a crash can undo.
 pub fn wait_until_saved() {
+  claim if succeeds {
+    any Shop.version returned version {
+      any Shop.saved_version returned saved { saved >= version }
+    }
+  }
+
   version = Shop.version()
   if not changed.wait_until(forever, () => Shop.saved_version() >= version) { fail NoAnswer {} }
 }
