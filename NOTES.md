@@ -6,6 +6,14 @@
   servers with a blocked link each way would excuse each other, and nobody would be named. The price
   is that a server which freezes just after giving its state can get its healthy peers named. One
   that hangs up, gives up or talks nonsense after its state is missing, and its peers aren't named.
+  But one that dies after its whole piece, before its markers leave, has answered: that round names
+  only the peers that wait for it, and the next names it. The alternative is to dial each awaited
+  server again, and to blame it if it has gone, which adds a step to the protocol.
+- **Should a reply or a name have a largest size?** Neither has, since any limit could refuse a real
+  fleet. So a server that streams without a line break fills memory until the timeout, at about 1 GB a
+  second on a fast link, and may get the command killed with nobody named. And every row is padded to
+  the longest name, so one of 50 KB among 10,000 products makes a report of 500 MB. With limits, such a
+  server would be named as missing.
 
 ## Rules that must always hold
 1. Every unit is counted once, as held, sold or in transit.
@@ -44,7 +52,7 @@
   as a JSON string, such as `"tea\u200e"`. Letters that merely look alike are printed as they are.
 - A product has a row of totals if some server lists it as held, sold, stocked or in a log, even with
   zero units. One that's only in a link's running totals has none, but can have findings.
-- The stand-in server uses `--stock` only at its first start, refuses saved books if the fleet's
-  names have changed, and drops a round that's still uncollected after ten minutes. It skips a sale
-  or a transfer that would take one of its figures past 2^63 - 1, and leaves an incoming one with its
-  sender until there's room.
+- The stand-in server uses `--stock` only at its first start, takes the last if a product is given
+  twice, refuses saved books if the fleet's names have changed, and drops a round that's still
+  uncollected after ten minutes. It skips a sale or a transfer that would take one of its figures past
+  2^63 - 1, and leaves an incoming one with its sender until there's room.
