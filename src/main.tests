@@ -180,7 +180,7 @@ table Failure    | act: Str         | problem: Str {
   crash          | "crash"          | "west is missing: it hung up before its piece was complete"
   crash_mid_line | "crash_mid_line" | "west is missing: it hung up before its piece was complete"
   hang           | "hang"           | "west is missing: it didn't answer in time"
-  stall          | "stall"          | "west is missing: no log came in time for what it gets from east"
+  stall          | "stall"          | "the link from east to west is stalled: either server may have stopped, or the link may be blocked"
   babble         | "babble"         | "west is missing: its reply made no sense (must be JSON, but has a syntax error at byte 0)"
   repeat         | "repeat"         | "west is missing: its reply made no sense (the state came twice)"
   give_up        | "give_up"        | `west is missing: it gave up the round (busy\x0aforged)`

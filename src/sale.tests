@@ -200,11 +200,82 @@ test "a server that waits for one that's left out still shows who else is" with 
   })
 }
 
-test "a server that waits for one that answered is named" with scenarios {
+fn stalled(from: Str, to: Str) -> Text {
+  "round 1: the link from {from} to {to} is stalled: "
+    + "either server may have stopped, or the link may be blocked"
+}
+
+test "a blocked link is named, and neither of its ends is called missing" with scenarios {
   with_sale(() => {
     host("east").block_traffic_to(host("west"))
+    expect count_only(["east", "west", "north"]) == no_count([stalled("east", "west")])
+  })
+}
+
+test "a stalled link comes after a missing server, whose own links get no line" with scenarios {
+  with_sale(() => {
+    host("north").kill()
+    host("east").block_traffic_to(host("west"))
     expect count_only(["east", "west", "north"])
-      == no_count(["round 1: west is missing: no log came in time for what it gets from east"])
+      == no_count(["round 1: north is missing: connection refused", stalled("east", "west")])
+  })
+}
+
+// Takes a count in which east gives its whole piece, and dies before its markers leave. It begins
+// between two ticks, so that no marker for east is behind a transfer that east can't confirm.
+fn count_as_east_dies(rounds: Int, check: fn(CommandResult)) {
+  with_sale(slow_tick, () => {
+    wait(500ms)
+    for peer in ["west", "north"] { host("east").block_traffic_to(host(peer)) }
+    (count, _) = tasks.all(
+      () => count_only(["east", "west", "north"], rounds),
+      () => {
+        wait(200ms)
+        host("east").kill()
+      },
+    )
+
+    check(count)
+  })
+}
+
+test "a server that dies after its whole piece gets nobody called missing" with scenarios {
+  count_as_east_dies(1, count => {
+    expect count == no_count([stalled("east", "north"), stalled("east", "west")])
+  })
+}
+
+test "a server that dies after its whole piece is named in the next round" with scenarios {
+  count_as_east_dies(2, count => {
+    (first, second) = count.stderr.cut_text("stockcount: round 2: ")
+    expect count.exit_code == 3 and count.stdout == ""
+    expect first.contains(" is stalled: ") and not first.contains("missing")
+    expect second == "east is missing: connection refused\nstockcount: no count was taken\n"
+  })
+}
+
+test "a server that freezes after its state is an end of each stalled link" with scenarios {
+  with_sale(() => {
+    for peer in ["east", "west"] {
+      host("north").block_traffic_to(host(peer))
+      host(peer).block_traffic_to(host("north"))
+    }
+
+    (count, _) = tasks.all(
+      () => count_only(["east", "west", "north"]),
+      () => {
+        wait(200ms)
+        host("north").pause(5s)
+        heal_network()
+      },
+    )
+
+    expect count == no_count([
+      stalled("east", "north"),
+      stalled("north", "east"),
+      stalled("north", "west"),
+      stalled("west", "north"),
+    ])
   })
 }
 
