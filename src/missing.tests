@@ -1,4 +1,4 @@
-// Runs the real command against drawn fleets, and checks who it calls missing.
+// Runs the real command against drawn fleets, and checks which servers and links it names.
 import io
 import json { Json }
 import net
@@ -124,15 +124,25 @@ fn Plan.is_at_fault(self, name: Name) -> Bool {
   conduct is not :sound and not (conduct.gives_state and @senders(name).is_empty())
 }
 
-fn Plan.line_for_listed(self, name: Name) -> Text? {
-  if @is_at_fault(name) {
-    return "{name.name} is missing: {@node(name).conduct.trouble}"
-  }
+fn Plan.missing_lines(self) -> List<Text> {
+  @listed()
+    .filter(name => @is_at_fault(name))
+    .map(name => "{name.name} is missing: {@node(name).conduct.trouble}")
+}
 
-  awaited = @awaited(name)
-  if awaited.all(from => @node(from).is_left_out or @is_at_fault(from)) { return none }
-  senders = awaited.map(from => from.name).join(", ")
-  "{name.name} is missing: no log came in time for what it gets from {senders}"
+fn stalled(from: Name, to: Name) -> Text {
+  "the link from {from.name} to {to.name} is stalled: "
+    + "either server may have stopped, or the link may be blocked"
+}
+
+fn Plan.stalled_lines(self) -> List<Text> {
+  answered = [Name.east, :north, :south, :west].filter(name => {
+    @listed().has(name) and not @is_at_fault(name)
+  })
+
+  answered.flat_map(from => {
+    answered.filter(to => @awaited(to).has(from)).map(to => stalled(from, to))
+  })
 }
 
 fn Plan.left_out_lines(self, heard: [Name]) -> List<Text> {
@@ -196,11 +206,10 @@ fn with_count(plan: Plan, check: fn(CommandResult)) {
   )
 }
 
-test "in any fleet, the servers that are missing are named, and no others" (plan: Plan)
+test "in any fleet, each missing server and stalled link is named, and no other" (plan: Plan)
     with scenarios {
   with_count(plan, count => {
-    due = plan.listed().filter_map(name => plan.line_for_listed(name))
-      + plan.left_out_lines(plan.answering())
+    due = plan.missing_lines() + plan.left_out_lines(plan.answering()) + plan.stalled_lines()
     expect lines_of_round(count.stderr, 2) == due
 
     // An earlier round may end before it knows all of that, but says nothing else.
@@ -209,6 +218,8 @@ test "in any fleet, the servers that are missing are named, and no others" (plan
     expect Set.of(early).size == early.size
     expect early.is_empty() == due.is_empty()
     expect plan.left_out_lines(plan.heard_early()).all(line => early.has(line))
+    early_links = plan.stalled_lines().filter(line => early.has(line))
+    expect early.last_items(early_links.size) == early_links
 
     expect count.exit_code
       == if plan.listed().is_empty() { 2 } else if due.is_empty() { 0 } else { 3 }
@@ -217,9 +228,9 @@ test "in any fleet, the servers that are missing are named, and no others" (plan
 }
 
 // West waits for east. North has no links, and would be the last to time out.
-test "a wait that shows who is missing ends an early round at once" with scenarios {
+test "a wait that shows what is wrong ends an early round at once" with scenarios {
   (is_left_out, line) = each(
-    (false, "west is missing: no log came in time for what it gets from east"),
+    (false, stalled(:east, :west)),
     (true, "east is missing: it has links to the fleet, but isn't in the fleet file"),
   )
   alone = Node {
