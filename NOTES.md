@@ -1,14 +1,6 @@
 # Notes
 
 ## Open questions
-- **If a server gives its state and then its logs are late, has it "answered", or is it "missing"?**
-  For a server that waits for its marker, it has answered, so that one is named too. Otherwise two
-  servers with a blocked link each way would excuse each other, and nobody would be named. The price
-  is that a server which freezes just after giving its state can get its healthy peers named. One
-  that hangs up, gives up or talks nonsense after its state is missing, and its peers aren't named.
-  But one that dies after its whole piece, before its markers leave, has answered: that round names
-  only the peers that wait for it, and the next names it. The alternative is to dial each awaited
-  server again, and to blame it if it has gone, which adds a step to the protocol.
 - **Should a reply or a name have a largest size?** Neither has, since any limit could refuse a real
   fleet. So a server that streams without a line break fills memory until the timeout, at about 1 GB a
   second on a fast link, and may get the command killed with nobody named. And every row is padded to
@@ -19,13 +11,14 @@
 1. Every unit is counted once, as held, sold or in transit.
 2. Pieces from different rounds are never combined.
 3. A round that shows a message received but not yet sent is rejected.
-4. The last round names every missing server, whether or not the fleet file lists it. A missing
-   server's stock is never guessed, so no numbers are printed while one is missing.
+4. The last round names every missing server, whether or not the fleet file lists it, and every
+   stalled link between two servers that answered. A missing server's stock is never guessed, so no
+   numbers are printed from a round with a missing server or a stalled link.
 5. A round that's spoiled by a crash is started again, and nothing of it is kept.
 6. Units that appeared or vanished are reported at the server or link where it happened, even if
    they cancel out, and nothing is reported where the books balance.
 7. The sale doesn't pause for a count.
-8. No server is called missing only because it waits for a missing one.
+8. No server is called missing only because its logs are late.
 
 ## Other rules
 - A product's total includes its sold units, so it equals what was stocked if nothing went astray.
@@ -39,12 +32,14 @@
   name. That state doesn't count as given.
 - A server that this machine can't dial, as when it's out of open files, spoils the round. It's named
   as not asked, and not as missing. A count needs an open file for each server.
-- A server that gave its state, and waits only for the markers of missing servers, isn't named in any
-  round. One that also waits for a server that answered is named, with all that it waits for.
-- A round is dropped at its first trouble, so its messages may name only that server, and states that
-  haven't been read by then don't count as given. But if a server's logs are late, and none of those
-  that it waits for has answered, the round goes on while a listed one still may. The last round waits
-  for all of them, and names every one that didn't answer. A rejection gives only the first misfit.
+- A server that hangs up, gives up or talks nonsense after its state, and before its last log, hasn't
+  answered. It's missing, and no link to or from it is called stalled.
+- Stalled links come after a round's other lines, sorted by the sender's name and then the receiver's.
+  Names are compared byte by byte, before any quoting.
+- A round is dropped at its first trouble, so it may name only that server, or only some of its stalled
+  links, and states that haven't been read by then don't count as given. But if a server's logs are
+  late, and none of those that it waits for has given its state, the round goes on while a listed one
+  still may. The last round waits for all of them. A rejection gives only the first misfit.
 - The pause between rounds starts at up to a second, and doubles to at most ten.
 - A count in a reply is a whole number from 0 to 2^63 - 1. Any other spoils the round.
 - Names of products and servers are compared exactly, so "Tea" and "tea" are two products. A name

@@ -66,7 +66,8 @@ test "a name can be read back from wherever it's printed" (glyphs: Glyphs) {
     between(problems.describe(:unlisted(name)), "", " is missing"),
     between(problems.describe(:missing(name, :silent)), "", " is missing"),
     between(problems.describe(:missing("east", :impostor(name))), "missing: ", " answered"),
-    between(problems.describe(:missing("east", :no_logs([name]))), " from ", "\n"),
+    between(problems.describe(:stalled(link)), " from ", " to "),
+    between(problems.describe(:stalled(link)), " to ", " is stalled"),
     between(problems.describe(:rejected(:one_ended(link))), " from ", " to "),
     between(problems.describe(:rejected(:one_ended(link))), " to ", "\n"),
   ] {

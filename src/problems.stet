@@ -9,6 +9,8 @@ pub fn describe(problem: Problem) -> Text {
     :missing(server, trouble) => describe_trouble(server, trouble)
     :unlisted(server) =>
       "{show(server)} is missing: it has links to the fleet, but isn't in the fleet file"
+    :stalled(link) =>
+      "{name_of(link)} is stalled: either server may have stopped, or the link may be blocked"
     :rejected(misfit) => "rejected: {describe_misfit(misfit)}"
   }
 }
@@ -24,10 +26,6 @@ fn describe_trouble(server: Str, trouble: Trouble) -> Text {
     :gave_up(reason) => "{name} is missing: it gave up the round ({reason})"
     :impostor(answered) => "{name} is missing: {show(answered)} answered at its address"
     :stale => "{name} is missing: it answered for another round"
-    :no_logs(senders) => {
-      awaited = senders.map(sender => show(sender)).join(", ")
-      "{name} is missing: no log came in time for what it gets from {awaited}"
-    }
     :canceled => "{name} was cut short"
   }
 }

@@ -2,14 +2,19 @@
 import tasks
 import /share/fleet { Server }
 import /share/protocol { State }
-import ./session { Trouble }
-import ./snapshot { Misfit, Piece, Snapshot }
+import ./session { LateLogs, Trouble }
+import ./snapshot { Link, Misfit, Piece, Snapshot }
 
 // Something that spoils a round. An unlisted server has a link to the fleet, but isn't in its file.
-pub type Problem = missing(server: Text, Trouble) | unlisted(server: Text) | rejected(Misfit)
+pub type Problem =
+  | missing(server: Text, Trouble)
+  | unlisted(server: Text)
+  | stalled(Link)
+  | rejected(Misfit)
+
 pub data Spoiled { problems: List<Problem> }
 
-type Outcome = piece(Piece) | trouble(Trouble)
+type Outcome = piece(Piece) | late(senders: List<Text>) | trouble(Trouble)
 
 // Each server that has given its state in this round, with the other ends of its links.
 type Peers = Map<Text, List<Text>>
@@ -29,8 +34,8 @@ fn StatesHeard.has(self, server: Str) -> Bool { @peers.has(server) }
 
 fn StatesHeard.so_far(self) -> Peers { @peers }
 
-// Unless the round `is_last`, it's dropped at the first trouble that shows who is missing, so that
-// the next can start. The last one hears every server out, so that all the missing ones are named.
+// Unless the round `is_last`, it's dropped at the first outcome that shows what's wrong, so that
+// the next can start. The last one hears every server out, so that all its problems are named.
 pub fn run(servers: [Server], round: Str, timeout: Duration, is_last: Bool) -> Snapshot
     fails Spoiled {
   claim if succeeds { result.round == round }
@@ -38,14 +43,16 @@ pub fn run(servers: [Server], round: Str, timeout: Duration, is_last: Bool) -> S
     every server in servers { result.pieces.has(server.name) }
   }
 
-  // A round with nobody missing is judged by its pieces alone.
-  claim any missing_servers(_, _) returned missing {
+  // A round with nobody missing and no stalled link is judged by its pieces alone.
+  claim any missing_servers(_) returned missing {
     any unlisted_servers(_, _) returned unlisted {
-      if missing.size + unlisted.size == 0 {
-        if succeeds {
-          last snapshot.assemble returned taken and identical(taken, result)
-        } else {
-          snapshot.assemble failed _
+      any stalled_links(_, _, _) returned stalled {
+        if missing.size + unlisted.size + stalled.size == 0 {
+          if succeeds {
+            last snapshot.assemble returned taken and identical(taken, result)
+          } else {
+            snapshot.assemble failed _
+          }
         }
       }
     }
@@ -54,11 +61,13 @@ pub fn run(servers: [Server], round: Str, timeout: Duration, is_last: Bool) -> S
   // Only a server's own state, given in this round, has a say in who is missing.
   claim before Heard.record(server, state) { state.server == server and state.round == round }
 
-  // Every server that's found to be missing is in the failure.
-  claim every missing_servers(_, _) returned missing {
+  // Every missing server and stalled link that's found is in the failure, with the links last.
+  claim every missing_servers(_) returned missing {
     every unlisted_servers(_, _) returned unlisted {
-      if missing.size + unlisted.size > 0 {
-        fails spoiled and spoiled.problems == missing + unlisted
+      every stalled_links(_, _, _) returned stalled {
+        if missing.size + unlisted.size + stalled.size > 0 {
+          fails spoiled and spoiled.problems == missing + unlisted + stalled
+        }
       }
     }
   }
@@ -66,80 +75,89 @@ pub fn run(servers: [Server], round: Str, timeout: Duration, is_last: Bool) -> S
   names = servers.map(server => server.name)
   (outcomes, peers) = with Heard = StatesHeard {} {
     answers = tasks.map(servers, server => {
-      Outcome.piece(collect(server, round, timeout)) catch trouble {
-        if not is_last and shows_who_is_missing(trouble, names) { tasks.cancel_siblings() }
-        Outcome.trouble(trouble)
+      outcome = Outcome.piece(collect(server, round, timeout)) catch e {
+        match e {
+          LateLogs(late) => Outcome.late(late.senders)
+          Trouble(trouble) => Outcome.trouble(trouble)
+        }
       }
+
+      if not is_last and shows_what_is_wrong(outcome, names) { tasks.cancel_siblings() }
+      outcome
     })
 
     (answers, Heard.so_far())
   }
 
-  var pieces = Map<Text, Piece>(), troubles = Map<Text, Trouble>()
+  var pieces = Map<Text, Piece>(), troubles = Map<Text, Trouble>(), late = List<Link>()
   for index, outcome in take outcomes {
+    name = names[index]
     match take outcome {
-      :piece(piece) => pieces[servers[index].name] = piece
-      :trouble(:canceled) => {}  // Another server's trouble ended the round.
-      :trouble(trouble) => troubles[servers[index].name] = trouble
+      :piece(piece) => pieces[name] = piece
+      :late(senders) => late.append(senders.map(from => Link { from, to: name }))
+      :trouble(:canceled) => {}  // Another server's outcome ended the round.
+      :trouble(trouble) => troubles[name] = trouble
     }
   }
 
-  problems = missing_servers(troubles, peers) + unlisted_servers(names, peers)
+  problems = missing_servers(troubles)
+    + unlisted_servers(names, peers)
+    + stalled_links(late, troubles, peers)
   if not problems.is_empty() { fail Spoiled { problems } }
   snapshot.assemble(round, names, pieces) catch misfit {
     fail Spoiled { problems: [:rejected(misfit)] }
   }
 }
 
-fn collect(server: Server, round: Str, timeout: Duration) -> Piece fails Trouble {
+fn collect(server: Server, round: Str, timeout: Duration) -> Piece fails Trouble | LateLogs {
   session.collect(server, round, timeout, state => Heard.record(server.name, state))
 }
 
-// A wait for a listed server that hasn't answered yet may be the fault of either. That server's own
-// timeout has to decide which.
-fn shows_who_is_missing(trouble: Trouble, names: [Text]) -> Bool {
-  :no_logs(senders) = trouble else return true
+// A wait for a listed server that hasn't answered yet may be for a missing server or a stalled
+// link. That server's own timeout has to decide which.
+fn shows_what_is_wrong(outcome: Outcome, names: [Text]) -> Bool {
+  :late(senders) = outcome else return outcome is :trouble(_)
   senders.any(sender => Heard.has(sender)) or not senders.any(sender => names.has(sender))
-}
-
-// The server gave its state, and then had no trouble but waiting.
-spec fn has_answered(troubles: Map<Text, Trouble>, peers: Peers, server: Str) -> Bool {
-  peers.has(server) and (not troubles.has(server) or troubles[server] is :no_logs(_))
 }
 
 spec fn times_named(problems: [Problem], server: Str) -> Int {
   problems.count(problem => problem is :missing(name, _) and name == server)
 }
 
-// When one server is missing, the others all wait for its marker. So a wait is only blamed on a
-// server if it's waiting for one that answered.
-fn missing_servers(troubles: Map<Text, Trouble>, peers: Peers) -> List<Problem> {
+fn missing_servers(troubles: Map<Text, Trouble>) -> List<Problem> {
   claim every problem in result {
     problem is :missing(server, trouble) and troubles.get(server) == trouble
   }
 
-  claim every server, trouble in troubles {
-    times_named(result, server) == match trouble {
-      :no_logs(senders) => Int(any sender in senders { has_answered(troubles, peers, sender) })
-      else => 1
-    }
-  }
+  claim every server, _ in troubles { times_named(result, server) == 1 }
 
-  var problems = List<Problem>()
-  for server, trouble in troubles {
-    if trouble is :no_logs(senders)
-        and senders.all(sender => not peers.has(sender) or is_down(troubles, sender)) {
-      continue
-    }
-
-    problems.push(:missing(server, trouble))
-  }
-
-  problems
+  troubles.map((server, trouble) => Problem.missing(server, trouble))
 }
 
-fn is_down(troubles: Map<Text, Trouble>, server: Str) -> Bool {
-  troubles.get(server) is some(trouble) and trouble is not :no_logs(_)
+// The server gave its state, and then had no trouble, though its own logs may have been late.
+spec fn has_answered(troubles: Map<Text, Trouble>, peers: Peers, server: Str) -> Bool {
+  peers.has(server) and not troubles.has(server)
+}
+
+// `late` has the links whose logs were late. When a server is missing, the others all wait for its
+// marker, so its links aren't named.
+fn stalled_links(late: [Link], troubles: Map<Text, Trouble>, peers: Peers) -> List<Problem> {
+  claim every problem in result { problem is :stalled(_) }
+  claim every link: Link {
+    result.count_of(:stalled(link))
+      == if has_answered(troubles, peers, link.from) { late.count_of(link) } else { 0 }
+  }
+
+  claim every i in 1..result.size {
+    result[i - 1] is :stalled(a)
+      and result[i] is :stalled(b)
+      and (a.from < b.from or (a.from == b.from and a.to <= b.to))
+  }
+
+  late
+    .filter(link => peers.has(link.from) and not troubles.has(link.from))
+    .sorted_by(link => (link.from[..], link.to[..]))
+    .map(link => Problem.stalled(link))
 }
 
 spec fn is_linked(names: [Text], peers: Peers, server: Str) -> Bool {

@@ -254,6 +254,7 @@ test "a server that dies after its whole piece is named in the next round" with 
   })
 }
 
+// North's links stay blocked, since its machine would send the markers that it had already written.
 test "a server that freezes after its state is an end of each stalled link" with scenarios {
   with_sale(() => {
     for peer in ["east", "west"] {
@@ -266,7 +267,6 @@ test "a server that freezes after its state is an end of each stalled link" with
       () => {
         wait(200ms)
         host("north").pause(5s)
-        heal_network()
       },
     )
 

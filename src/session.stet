@@ -11,7 +11,7 @@ import /share/protocol { LinkLog, Reply, Request, Start, State }
 import ./names
 import ./snapshot { Piece }
 
-// Why a server's piece didn't come.
+// Why a server didn't answer.
 pub type Trouble =
   | not_asked(reason: Text)
   | unreachable(reason: Text)
@@ -21,13 +21,16 @@ pub type Trouble =
   | gave_up(reason: Text)
   | impostor(answered: Text)
   | stale
-  | no_logs(from: List<Text>)
   | canceled
+
+// The server gave its state, but its logs of the links from these senders didn't come in time. That
+// is no Trouble, since it can't show which end of a link is at fault.
+pub data LateLogs { senders: List<Text> }
 
 // Starts the round at this server, and collects its piece. `timeout` is for each step. The state
 // goes to `on_state` as soon as it comes, since the rest of the piece may never follow.
 pub fn collect(server: Server, round: Str, timeout: Duration, on_state: fn(State)) -> Piece
-    fails Trouble {
+    fails Trouble | LateLogs {
   // A piece is what the server sent. No log is dropped, replaced or kept under another link.
   claim if succeeds {
     any next_reply returned :state(state) { identical(state, result.state) }
@@ -60,7 +63,7 @@ pub fn collect(server: Server, round: Str, timeout: Duration, on_state: fn(State
   var logs = Map<Text, LinkLog>()
   while logs.size < state.received.size {
     reply = next_reply(connection, edit lines, timeout) catch :silent {
-      fail Trouble.no_logs(state.received.keys().filter(from => not logs.has(from)))
+      fail LateLogs { senders: state.received.keys().filter(from => not logs.has(from)) }
     }
 
     match take reply {
