@@ -9,6 +9,7 @@ import ./audit { Audit, books_balance, gain_at }
 import ./problems
 import ./report
 import ./round
+import ./session { Mebibytes }
 import ./snapshot { Snapshot }
 import ./totals
 
@@ -17,6 +18,7 @@ data Options {
   fleet: cli.File,          // a JSON object that gives each server's name its HOST:PORT
   timeout: Duration = 10s,  // how long to wait for each reply from a server
   rounds: Rounds = 5,       // how many rounds to try before giving up
+  max_reply: Mebibytes = 256,  // the longest line to accept from a server, in MiB
 } where timeout > 0s, "--timeout has to be above zero"
 
 type Rounds = Int where 1 <= it

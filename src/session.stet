@@ -11,6 +11,8 @@ import /share/protocol { LinkLog, Reply, Request, Start, State }
 import ./names
 import ./snapshot { Piece }
 
+pub type Mebibytes = Int where 1 <= it <= 100_000
+
 // Why a server didn't answer.
 pub type Trouble =
   | not_asked(reason: Text)
