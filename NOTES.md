@@ -1,11 +1,9 @@
 # Notes
 
 ## Open questions
-- **Should a reply or a name have a largest size?** Neither has, since any limit could refuse a real
-  fleet. So a server that streams without a line break fills memory until the timeout, at about 1 GB a
-  second on a fast link, and may get the command killed with nobody named. And every row is padded to
-  the longest name, so one of 50 KB among 10,000 products makes a report of 500 MB. With limits, such a
-  server would be named as missing.
+- **Should the stand-in limit the lines that come to its port?** `--max-reply` is the command's alone.
+  A client that streams to a stand-in with no line break fills the stand-in's memory. Names have no
+  limit, so neither has a batch of transfers, and any limit could block a real link for good.
 
 ## Rules that must always hold
 1. Every unit is counted once, as held, sold or in transit.
@@ -13,7 +11,7 @@
 3. A round that shows a message received but not yet sent is rejected.
 4. The last round names every missing server, whether or not the fleet file lists it, and every
    stalled link between two servers that answered. A missing server's stock is never guessed, so no
-   numbers are printed from a round with a missing server or a stalled link.
+   numbers are printed from a round with a missing server, a stalled link or a reply that was cut off.
 5. A round that's spoiled by a crash is started again, and nothing of it is kept.
 6. Units that appeared or vanished are reported at the server or link where it happened, even if
    they cancel out, and nothing is reported where the books balance.
@@ -32,14 +30,16 @@
   name. That state doesn't count as given.
 - A server that this machine can't dial, as when it's out of open files, spoils the round. It's named
   as not asked, and not as missing. A count needs an open file for each server.
-- A server that hangs up, gives up or talks nonsense after its state, and before its last log, hasn't
-  answered. It's missing, and no link to or from it is called stalled.
+- A server that hangs up, gives up, talks nonsense or passes `--max-reply` after its state, and before
+  its last log, hasn't answered. It's missing, and no link to or from it is called stalled.
 - Stalled links come after a round's other lines, sorted by the sender's name and then the receiver's.
   Names are compared byte by byte, before any quoting.
 - A round is dropped at its first trouble, so it may name only that server, or only some of its stalled
   links, and states that haven't been read by then don't count as given. But if a server's logs are
   late, and none of those that it waits for has given its state, the round goes on while a listed one
   still may. The last round waits for all of them. A rejection gives only the first misfit.
+- A line break is LF or CR LF, and neither counts toward `--max-reply`.
+- Names have no limit of their own, and every row of a report is padded to its longest name.
 - The pause between rounds starts at up to a second, and doubles to at most ten.
 - A count in a reply is a whole number from 0 to 2^63 - 1. Any other spoils the round.
 - Names of products and servers are compared exactly, so "Tea" and "tea" are two products. A name

@@ -9,15 +9,15 @@ import ./audit { Audit, books_balance, gain_at }
 import ./problems
 import ./report
 import ./round
-import ./session { Mebibytes }
+import ./session { Limits, Mebibytes }
 import ./snapshot { Snapshot }
 import ./totals
 
 // Takes one consistent count of the stock on a fleet of servers, while they go on selling.
 data Options {
-  fleet: cli.File,          // a JSON object that gives each server's name its HOST:PORT
-  timeout: Duration = 10s,  // how long to wait for each reply from a server
-  rounds: Rounds = 5,       // how many rounds to try before giving up
+  fleet: cli.File,             // a JSON object that gives each server's name its HOST:PORT
+  timeout: Duration = 10s,     // how long to wait for each reply from a server
+  rounds: Rounds = 5,          // how many rounds to try before giving up
   max_reply: Mebibytes = 256,  // the longest line to accept from a server, in MiB
 } where timeout > 0s, "--timeout has to be above zero"
 
@@ -43,7 +43,7 @@ fn read_fleet() -> List<Server> {
 }
 
 // Tries rounds until one is good. The pauses give a server that crashed time to come back.
-fn take_snapshot(servers: [Server], rounds: Rounds, timeout: Duration) -> Snapshot? {
+fn take_snapshot(servers: [Server], rounds: Rounds, limits: Limits) -> Snapshot? {
   claim if result is some(taken) {
     every server in servers { taken.pieces.has(server.name) }
   }
@@ -61,7 +61,7 @@ fn take_snapshot(servers: [Server], rounds: Rounds, timeout: Duration) -> Snapsh
   for number in 1..=rounds {
     // A random name can't be mistaken for a round of an earlier run, or of another operator's.
     name = "{uuid.v4(Random.bytes(16))}"
-    return round.run(servers, name, timeout, is_last: number == rounds) catch spoiled {
+    return round.run(servers, name, limits, is_last: number == rounds) catch spoiled {
       for problem in spoiled.problems { say("round {number}: {problems.describe(problem)}") }
       if retries.wait() { continue }
       break
@@ -130,7 +130,8 @@ fn run(options: Options) -> Exit {
     return :bad_input
   }
 
-  snapshot = take_snapshot(servers, options.rounds, options.timeout) else {
+  limits = Limits { timeout: options.timeout, max_reply: options.max_reply }
+  snapshot = take_snapshot(servers, options.rounds, limits) else {
     say("no count was taken")
     return :no_count
   }

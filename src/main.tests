@@ -22,6 +22,7 @@ type Act =
   | stale_log
   | early
   | babble
+  | flood
   | repeat
   | give_up
   | refuse
@@ -62,6 +63,7 @@ fn play(connection: net.Conn, name: Str, act: Act) {
     :crash_mid_line => state + logs.trim_end()
     :hang => ""
     :babble => "hello\n"
+    :flood => state + "x".repeat(1_048_577)
     :repeat => state + state
     :give_up => state + line_of(:spoiled(Spoiled { reason: "busy\nforged" }))
   })
@@ -101,7 +103,7 @@ fn count_with(east: Str, west: Str, rounds: Int = 1) -> CommandResult {
   }
 
   wait(100ms)
-  run_command("fleet --rounds {rounds}")
+  run_command("fleet --rounds {rounds} --max-reply 1")
 }
 
 fn no_count(problems: [Str]) -> CommandResult {
@@ -182,6 +184,7 @@ table Failure    | act: Str         | problem: Str {
   hang           | "hang"           | "west is missing: it didn't answer in time"
   stall          | "stall"          | "the link from east to west is stalled: either server may have stopped, or the link may be blocked"
   babble         | "babble"         | "west is missing: its reply made no sense (must be JSON, but has a syntax error at byte 0)"
+  flood          | "flood"          | "west is missing: its reply is longer than 1 MiB (see --max-reply)"
   repeat         | "repeat"         | "west is missing: its reply made no sense (the state came twice)"
   give_up        | "give_up"        | `west is missing: it gave up the round (busy\x0aforged)`
   stale          | "stale"          | "west is missing: it answered for another round"

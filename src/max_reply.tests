@@ -9,6 +9,8 @@ import ./samples { sample_pieces }
 
 const mib = 1_048_576
 
+type LineSize = Int where 0 <= it <= 3 * mib
+
 // What follows the long line. After `silence` and `hang_up`, nothing more is sent.
 table Ending | line_break: Str {
   lf         | "\n"
@@ -18,7 +20,7 @@ table Ending | line_break: Str {
 }
 
 // Gives its piece of the sample round, with the line at `padded` filled with spaces to `size`.
-fn play(connection: net.Conn, name: Str, padded: Int, size: Int, ending: Ending) {
+fn play(connection: net.Conn, name: Str, padded: Int, size: LineSize, ending: Ending) {
   var lines = streams.LineReader.new(1000)
   if not connection.next_line(edit lines) { return }
   :start(start) = json.decode<Request>(lines.line())
@@ -41,7 +43,7 @@ fn play(connection: net.Conn, name: Str, padded: Int, size: Int, ending: Ending)
 fn padding_server() -> u8 {
   words = Env.args()
   padded = words[1].to_int() else panic("no such line")
-  size = words[2].to_int() else panic("no such size")
+  size = LineSize.of(words[2].to_int() else -1) else panic("no such size")
   ending = Ending.from_name(words[3]) else panic("no such ending")
   listener = net.listen("0.0.0.0", 7000) catch e { panic("{e}") }
   if listener.next_client() is :ok(connection) {
@@ -62,7 +64,7 @@ fn with_tool(scene: fn()) {
 }
 
 // West's line 0 is its state, and its line 1 is its log.
-fn count_with(max_reply: Int, padded: Int, size: Int, ending: Ending) -> CommandResult {
+fn count_with(max_reply: Int, padded: Int, size: LineSize, ending: Ending) -> CommandResult {
   _ = host("east").start_command("east 0 0 lf", program: "padding")
   _ = host("west").start_command("west {padded} {size} {ending.name}", program: "padding")
   wait(100ms)

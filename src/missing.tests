@@ -21,6 +21,8 @@ table Conduct | gives_state: Bool | trouble: Str {
   repeats     | true              | "its reply made no sense (the state came twice)"
   stale       | false             | "it answered for another round"
   impostor    | false             | "staging answered at its address"
+  long_state  | false             | "its reply is longer than 1 MiB (see --max-reply)"
+  long_log    | true              | "its reply is longer than 1 MiB (see --max-reply)"
 }
 
 type Wire = open | blocked | absent
@@ -86,8 +88,8 @@ fn Plan.replies(self, name: Name, round: Str) -> List<Reply> {
 
   match conduct {
     :sound | :stale | :impostor => [state] + logs
-    :down | :silent => []
-    :hangs_up => [state]
+    :down | :silent | :long_state => []
+    :hangs_up | :long_log => [state]
     :gives_up => [state, :spoiled(Spoiled { reason: "busy" })]
     :repeats => [state, state]
   }
@@ -100,7 +102,9 @@ fn Plan.play(self, name: Name, connection: net.Conn) {
 
   if @node(name).is_slow_to_reply { _ = tasks.sleep(reply_lag) }
   for reply in @replies(name, start.round) { connection.add("{json.encode(reply)}\n") }
-  if @node(name).conduct is not :hangs_up { _ = Net.wait_for_close(connection) }
+  conduct = @node(name).conduct
+  if conduct is :long_state | :long_log { connection.add(" ".repeat(1_048_577)) }
+  if conduct is not :hangs_up { _ = Net.wait_for_close(connection) }
 }
 
 fn planned_server() -> u8 {
@@ -194,7 +198,7 @@ fn with_count(plan: Plan, check: fn(CommandResult)) {
 
       wait(100ms)
       (count, _) = tasks.all(
-        () => run_command("fleet --rounds 2 --timeout {timeout}"),
+        () => run_command("fleet --rounds 2 --timeout {timeout} --max-reply 1"),
         () => {
           wait(connect_lag / 2)
           heal_network()

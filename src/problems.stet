@@ -22,6 +22,7 @@ fn describe_trouble(server: Str, trouble: Trouble) -> Text {
     :unreachable(reason) => "{name} is missing: {reason}"
     :silent => "{name} is missing: it didn't answer in time"
     :hung_up => "{name} is missing: it hung up before its piece was complete"
+    :too_long(limit) => "{name} is missing: its reply is longer than {limit} MiB (see --max-reply)"
     :garbled(reason) => "{name} is missing: its reply made no sense ({reason})"
     :gave_up(reason) => "{name} is missing: it gave up the round ({reason})"
     :impostor(answered) => "{name} is missing: {show(answered)} answered at its address"

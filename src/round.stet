@@ -2,7 +2,7 @@
 import tasks
 import /share/fleet { Server }
 import /share/protocol { State }
-import ./session { LateLogs, Trouble }
+import ./session { LateLogs, Limits, Trouble }
 import ./snapshot { Link, Misfit, Piece, Snapshot }
 
 // Something that spoils a round. An unlisted server has a link to the fleet, but isn't in its file.
@@ -36,8 +36,7 @@ fn StatesHeard.so_far(self) -> Peers { @peers }
 
 // Unless the round `is_last`, it's dropped at the first outcome that shows what's wrong, so that
 // the next can start. The last one hears every server out, so that all its problems are named.
-pub fn run(servers: [Server], round: Str, timeout: Duration, is_last: Bool) -> Snapshot
-    fails Spoiled {
+pub fn run(servers: [Server], round: Str, limits: Limits, is_last: Bool) -> Snapshot fails Spoiled {
   claim if succeeds { result.round == round }
   claim if succeeds {
     every server in servers { result.pieces.has(server.name) }
@@ -75,7 +74,7 @@ pub fn run(servers: [Server], round: Str, timeout: Duration, is_last: Bool) -> S
   names = servers.map(server => server.name)
   (outcomes, peers) = with Heard = StatesHeard {} {
     answers = tasks.map(servers, server => {
-      outcome = Outcome.piece(collect(server, round, timeout)) catch e {
+      outcome = Outcome.piece(collect(server, round, limits)) catch e {
         match e {
           LateLogs(late) => Outcome.late(late.senders)
           Trouble(trouble) => Outcome.trouble(trouble)
@@ -109,8 +108,8 @@ pub fn run(servers: [Server], round: Str, timeout: Duration, is_last: Bool) -> S
   }
 }
 
-fn collect(server: Server, round: Str, timeout: Duration) -> Piece fails Trouble | LateLogs {
-  session.collect(server, round, timeout, state => Heard.record(server.name, state))
+fn collect(server: Server, round: Str, limits: Limits) -> Piece fails Trouble | LateLogs {
+  session.collect(server, round, limits, state => Heard.record(server.name, state))
 }
 
 // A wait for a listed server that hasn't answered yet may be for a missing server or a stalled

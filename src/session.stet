@@ -3,15 +3,17 @@ import cores
 import error
 import json
 import net
-import streams
-import system
 import tasks
 import /share/fleet { Server }
 import /share/protocol { LinkLog, Reply, Request, Start, State }
+import ./lines { Reader, TooLong }
 import ./names
 import ./snapshot { Piece }
 
 pub type Mebibytes = Int where 1 <= it <= 100_000
+
+// `timeout` is for each step, and `max_reply` is for each line, without its line break.
+pub data Limits { timeout: Duration, max_reply: Mebibytes }
 
 // Why a server didn't answer.
 pub type Trouble =
@@ -19,6 +21,7 @@ pub type Trouble =
   | unreachable(reason: Text)
   | silent
   | hung_up
+  | too_long(limit: Mebibytes)
   | garbled(reason: Text)
   | gave_up(reason: Text)
   | impostor(answered: Text)
@@ -29,9 +32,9 @@ pub type Trouble =
 // is no Trouble, since it can't show which end of a link is at fault.
 pub data LateLogs { senders: List<Text> }
 
-// Starts the round at this server, and collects its piece. `timeout` is for each step. The state
-// goes to `on_state` as soon as it comes, since the rest of the piece may never follow.
-pub fn collect(server: Server, round: Str, timeout: Duration, on_state: fn(State)) -> Piece
+// Starts the round at this server, and collects its piece. The state goes to `on_state` as soon as
+// it comes, since the rest of the piece may never follow.
+pub fn collect(server: Server, round: Str, limits: Limits, on_state: fn(State)) -> Piece
     fails Trouble | LateLogs {
   // A piece is what the server sent. No log is dropped, replaced or kept under another link.
   claim if succeeds {
@@ -48,9 +51,9 @@ pub fn collect(server: Server, round: Str, timeout: Duration, on_state: fn(State
     every from, log in result.logs { log.from == from and result.state.received.has(from) }
   }
 
-  connection = open(server, round, timeout) catch e { fail trouble_of(e) }
-  var lines = streams.LineReader.new(system.no_limit)
-  state = match take next_reply(connection, edit lines, timeout) {
+  connection = open(server, round, limits.timeout) catch e { fail trouble_of(e) }
+  var reader = Reader()
+  state = match take next_reply(connection, edit reader, limits) {
     :state(first) => first
     :log(_) => fail Trouble.garbled("a log came before the state")
     :spoiled(spoiled) => fail Trouble.gave_up(spoiled.reason)
@@ -64,7 +67,7 @@ pub fn collect(server: Server, round: Str, timeout: Duration, on_state: fn(State
   // The logs come in any order, as their links' markers arrive.
   var logs = Map<Text, LinkLog>()
   while logs.size < state.received.size {
-    reply = next_reply(connection, edit lines, timeout) catch :silent {
+    reply = next_reply(connection, edit reader, limits) catch :silent {
       fail LateLogs { senders: state.received.keys().filter(from => not logs.has(from)) }
     }
 
@@ -92,16 +95,20 @@ fn open(server: Server, round: Str, timeout: Duration) -> net.Conn {
   connection
 }
 
-fn next_reply(connection: net.Conn, edit lines: streams.LineReader, timeout: Duration) -> Reply
-    fails Trouble {
-  has_line = tasks.limit_waits(timeout, () => connection.next_line(edit lines)) catch e {
-    fail trouble_of(e)
+fn next_reply(connection: net.Conn, edit reader: Reader, limits: Limits) -> Reply fails Trouble {
+  has_line = tasks.limit_waits(limits.timeout, () => {
+    reader.next(limits.max_reply << 20, () => connection.next())
+  }) catch e {
+    fail match e {
+      TooLong(_) => Trouble.too_long(limits.max_reply)
+      error.Error(failure) => trouble_of(failure)
+    }
   }
 
   if not has_line { fail Trouble.hung_up }
 
   // A long reply is decoded on another core, so that it doesn't use up the other servers' time.
-  line = lines.line()
+  line = reader.line()
   reply = cores.compute(() => json.decode<Reply>(line)) catch e { fail Trouble.garbled("{e}") }
   reply else fail Trouble.canceled
 }

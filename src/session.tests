@@ -8,7 +8,8 @@ with Env = FakeEnv { arguments: ["east:7000"], trusts_arguments: true }
 fn line_after(take outcome: Net.connect) -> Text {
   address = settings.parse_peer(Env.args()[0]) else panic("that's an address")
   Net.connect.answer_next(outcome)
-  _ = collect(Server { name: "east", address }, "r", 1s, _ => {}) catch Trouble(trouble) {
+  limits = Limits { timeout: 1s, max_reply: 1 }
+  _ = collect(Server { name: "east", address }, "r", limits, _ => {}) catch Trouble(trouble) {
     return problems.describe(:missing("east", trouble))
   }
 
