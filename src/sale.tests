@@ -1,7 +1,7 @@
 // Runs the real command against three stand-in servers, on simulated machines, during their sale.
 import json
 import net
-import sim { FaultKind }
+import sim { FaultKind, Sim }
 import streams
 import system
 import tasks
@@ -403,26 +403,29 @@ test "the count that gets the faults has units in transit" with scenarios {
   })
 }
 
-// Whatever fails, a count is true or isn't given, and the next one is true.
+// Whatever failed, the count is true or isn't given, and the next one is true.
+fn expect_no_false_count(count: CommandResult) {
+  if count.stderr.contains("the report is incomplete") {
+    expect count.exit_code == 4
+  } else if count.stderr.contains(`"fleet" can't be read`) {
+    expect count.exit_code == 2 and count.stdout == ""
+  } else if count.stderr.ends_with("no count was taken\n") {
+    expect count.exit_code == 3 and count.stdout == ""
+  } else if count.exit_code is not 137 | 143 {  // The faults may kill or stop the command itself.
+    expect_true_count(count)
+  }
+
+  expect_true_count(run_command("fleet"))
+}
+
 fn count_with_faults(tick: Duration, kinds: [FaultKind] = FaultKind.all, except: [FaultKind] = []) {
   with_transfers_on_the_way(tick, () => {
     count = simulate(kinds, except, () => run_command("fleet --rounds 2 --timeout 1s"))
-    if count.stderr.contains("the report is incomplete") {
-      expect count.exit_code == 4
-    } else if count.stderr.contains(`"fleet" can't be read`) {
-      expect count.exit_code == 2 and count.stdout == ""
-    } else if count.stderr.ends_with("no count was taken\n") {
-      expect count.exit_code == 3 and count.stdout == ""
-    } else if count.exit_code is not 137 | 143 {  // The faults may kill or stop the command itself.
-      expect_true_count(count)
-    }
-
-    expect_true_count(run_command("fleet"))
+    expect_no_false_count(count)
   })
 }
 
-// Each test has its own budget of runs, so the faults are shared out. The last takes all the rest,
-// which keeps crashes, pauses and partitions together for the runs that mix them.
+// Each test has its own budget of runs, so three share out the faults, to try every single one.
 const disk_faults: List<FaultKind> = [:error]
 const message_faults: List<FaultKind> = [:lost_request, :lost_reply]
 
@@ -440,4 +443,36 @@ test "a count survives a lost message" with scenarios {
 test "a count survives a crash, a power cut or any other fault" with scenarios {
   set_time_limit(120s)
   count_with_faults(busy_tick, except: disk_faults + message_faults)
+}
+
+// This has the budget for only a sample of the faults, but its runs may mix any kinds.
+test "a count survives all the kinds of fault together" with scenarios {
+  set_time_limit(120s)
+  count_with_faults(busy_tick)
+}
+
+// That sample is too small to be sure of these pairs, so here every run has the crash.
+test "a count survives a disk error or a lost message along with a crash" with scenarios {
+  set_time_limit(120s)
+  with_transfers_on_the_way(slow_tick, () => {
+    (count, is_varied) = simulate(disk_faults + message_faults, () => {
+      tasks.all(
+        () => run_command("fleet --rounds 2 --timeout 1s"),
+        () => {
+          wait(15ms)
+          host("west").kill()
+          Sim.is_varied()
+        },
+      )
+    })
+
+    // The plain run shows that the crash comes during the count.
+    if not is_varied {
+      expect count
+        == no_count([stalled("west", "east"), "round 2: west is missing: connection refused"])
+    }
+
+    host("west").start()
+    expect_no_false_count(count)
+  })
 }
