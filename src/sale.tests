@@ -35,13 +35,31 @@ fn answer_each_line(connection: net.Conn, answer: Str) {
   while connection.next_line(edit lines) { connection.add("{answer}\n") }
 }
 
+// Another, which starts a line that it never ends, and says when it's hung up on.
+fn babbler() -> u8 {
+  listener = net.listen("0.0.0.0", 7000) catch e { panic("{e}") }
+  _ = tasks.workers(
+    () => listener.next_client(),
+    connection => {
+      connection.add("okay, and") catch _ {}  // Its peer may hang up.
+      _ = Net.wait_for_close(connection)
+      Console.print("hung up")
+    },
+  )
+  0
+}
+
 // The scene begins when the sale has run for a second, since a service takes that long to start.
 fn with_sale(tick: Duration = busy_tick, scene: fn()) {
   scenarios.run(
     main.main,
     autostart: false,
     files: [("fleet", fleet)],
-    other_programs: program => if program == "stranger" { stranger() } else { region.main() },
+    other_programs: program => match program {
+      "stranger" => stranger()
+      "babbler" => babbler()
+      else => region.main()
+    },
     () => {
       for name in names { host(name).write_file("fleet", fleet) }
       _ = tasks.map(
@@ -385,6 +403,15 @@ test "a transfer is kept until the server that it's for has confirmed it" with s
     ("stranger", "okay"),
   )
   expect_no_loss_to(program, arguments)
+}
+
+test "a stand-in stops reading an answer that's too long to be a confirmation" with scenarios {
+  with_sale(() => {
+    host("west").kill()
+    process = host("west").start_command("", program: "babbler")
+    wait(1s)  // That's well before the wait for a confirmation times out.
+    expect process.stdout().starts_with("hung up\n")
+  })
 }
 
 // The scene begins just after a tick, while that tick's transfers are on their way.
