@@ -36,7 +36,7 @@ fn send_outbox(name: Str, peer: Server) {
 
   connection = net.connect(peer.address.host, peer.address.port)
   connection.add("{json.encode(Greeting.link(Ends { from: name, to: peer.name }))}\n")
-  var lines = streams.LineReader.new(system.no_limit)
+  var lines = streams.LineReader.new_fail_fast("{confirmation}\r\n".size)
   while changed.wait_until(forever, () => not Shop.outbox(peer.name).is_empty()) {
     batch = Shop.outbox(peer.name)
     shop.wait_until_saved()
