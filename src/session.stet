@@ -51,6 +51,9 @@ pub fn collect(server: Server, round: Str, limits: Limits, on_state: fn(State)) 
     every from, log in result.logs { log.from == from and result.state.received.has(from) }
   }
 
+  // Once the state has come, running out of time is never held against the server.
+  claim if fails Trouble.silent { next_reply never returned _ }
+
   connection = open(server, round, limits.timeout) catch e { fail trouble_of(e) }
   var reader = Reader()
   state = match take next_reply(connection, edit reader, limits) {
@@ -96,6 +99,8 @@ fn open(server: Server, round: Str, timeout: Duration) -> net.Conn {
 }
 
 fn next_reply(connection: net.Conn, edit reader: Reader, limits: Limits) -> Reply fails Trouble {
+  claim before json.decode<Reply>(line) { line.size <= limits.max_reply * 1024 * 1024 }
+
   has_line = tasks.limit_waits(limits.timeout, () => {
     reader.next(limits.max_reply << 20, () => connection.next())
   }) catch e {
