@@ -2,7 +2,7 @@
 import json
 import net
 import streams
-import server/scenarios { CommandResult, host, run_command, wait }
+import server/scenarios { CommandResult, host, run_command, wait, write_file }
 import /share/protocol { Reply, Request }
 import ./main
 import ./samples { sample_pieces }
@@ -97,10 +97,11 @@ test "a server is named as soon as a line passes the limit, however it ends" wit
 
 test "the limit is a whole number from 1 to 100000" with scenarios {
   with_tool(() => {
+    write_file("fleet", `{"east": "127.0.0.1:1"}`)
     for limit in ["1", "100000"] {
       count = run_command("fleet --rounds 1 --timeout 1s --max-reply {limit}")
       expect count.exit_code == 3 and count.stdout == ""
-      expect count.stderr.contains("east is missing: ")
+      expect count.stderr.contains("east is missing: connection refused")
     }
 
     for limit in ["0", "100001", "1.5", "-1", "1MiB", "99999999999999999999", ""] {
