@@ -1,9 +1,9 @@
 # Notes
 
 ## Open questions
-- **Should the stand-in limit the lines that come to its port?** `--max-reply` is the command's alone.
-  A client that streams to a stand-in with no line break fills the stand-in's memory. Names have no
-  limit, so neither has a batch of transfers, and any limit could block a real link for good.
+- **Should a server be able to leave the fleet?** `--since` refuses a saved count that has a server
+  which the fleet file leaves out. So after one is retired, the check has to start again with `--save`
+  alone, and a fall in `sold` or `stocked` between those two counts is never reported.
 
 ## Rules that must always hold
 1. Every unit is counted once, as held, sold or in transit.
@@ -14,9 +14,15 @@
    numbers are printed from a round with a missing server, a stalled link or a reply that was cut off.
 5. A round that's spoiled by a crash is started again, and nothing of it is kept.
 6. Units that appeared or vanished are reported at the server or link where it happened, even if
-   they cancel out, and nothing is reported where the books balance.
+   they cancel out, and nothing is reported where the books balance. With `--since`, that's so of the
+   difference from the saved count.
 7. The sale doesn't pause for a count.
 8. No server is called missing only because its logs are late.
+9. When `--since` and `--save` name one file, it never moves past a change that wasn't reported. Once
+   it has moved, that change isn't reported again.
+10. A saved count is whole and comes from one accepted round, whatever crashes.
+11. Nothing in a saved count enters today's totals, or stands in for a missing server.
+12. `--save` never replaces a file that isn't a saved count.
 
 ## Other rules
 - A product's total includes its sold units, so it equals what was stocked if nothing went astray.
@@ -47,6 +53,14 @@
   as a JSON string, such as `"tea\u200e"`. Letters that merely look alike are printed as they are.
 - A product has a row of totals if some server lists it as held, sold, stocked or in a log, even with
   zero units. One that's only in a link's running totals has none, but can have findings.
+- A saved count may have fields that we don't know, which a save drops, and findings in any order or
+  of zero units. It isn't one if a finding has both `at` and an end of a link, if `taken` isn't written
+  as we write it, or if a number is one that no count can give: a fraction, a negative figure, a
+  server's figure above 2^63 - 1, or a sum of 2^126 or more either way.
+- A `--save` file that can't be read, or is a folder, a pipe or a device, is refused with exit code 2.
+- A run that saves waits, for as long as it takes, for any other that's saving to the same file, before
+  it reads a saved count or asks a server. If the file is made or changed in another way during the
+  count, it's left alone, and saving fails. So of two first counts at once, only one is saved.
 - The stand-in server uses `--stock` only at its first start, takes the last if a product is given
   twice, refuses saved books if the fleet's names have changed, and drops a round that's still
   uncollected after ten minutes. It skips a sale or a transfer that would take one of its figures past
