@@ -49,3 +49,12 @@ pub fn sample_with(change: fn(edit Map<Text, Piece>)) -> Snapshot {
   change(edit pieces)
   snapshot.assemble("r", ["east", "west"], pieces)
 }
+
+// A saved count in which west has lost 7 tea.
+pub const saved_sample = """
+  \{"round":"R","taken":"2027-01-09T10:00:00Z",
+   "servers":\{"east":\{"stocked":\{"tea":100},"held":\{"tea":77},"sold":\{"tea":20}},
+              "west":\{"stocked":\{"tea":50},"held":\{"tea":38},"sold":\{"tea":5}}},
+   "in_transit":\{"tea":3},
+   "findings":[\{"product":"tea","at":"west","units":-7}]}
+  """

@@ -1,0 +1,146 @@
+// A count as it's kept for later counts and other programs, and the JSON that it's kept in.
+import json { Json }
+import time { Timestamp }
+import /share/protocol { Counts }
+import ./audit { Finding, Place }
+import ./names { show }
+import ./snapshot { Link, Snapshot }
+import ./totals
+
+// No fleet that fits in memory has a sum near this bound. It lets one be subtracted from another.
+pub type Sum = i128 where -max_sum <= it <= max_sum
+const max_sum: i128 = 0x3fff_ffff_ffff_ffff_ffff_ffff_ffff_ffff
+
+pub data Figures { stocked: Counts, held: Counts, sold: Counts }
+
+// What a finding is about.
+pub data Spot { product: Text, place: Place }
+
+pub data SavedCount {
+  round: Text,
+  taken: Timestamp,
+  servers: Map<Text, Figures>,
+  in_transit: Map<Text, Sum>,
+  gains: Map<Spot, Sum>,  // The findings, in their order.
+}
+
+// `findings` are the snapshot's, and `began` is when its round began.
+pub fn SavedCount.new(snapshot: Snapshot, findings: [Finding], began: Moment) -> SavedCount {
+  var servers = Map<Text, Figures>()
+  for server, piece in snapshot.pieces {
+    state = piece.state
+    servers[server] = Figures { stocked: state.stocked, held: state.held, sold: state.sold }
+  }
+
+  var in_transit = Map<Text, Sum>()
+  for product, units in totals.add_up(snapshot).in_transit.sums { in_transit[product] = units }
+
+  var gains = Map<Spot, Sum>()
+  for Finding { product, place, gain } in findings { gains[Spot { product, place }] = gain }
+
+  SavedCount { round: snapshot.round, taken: to_the_second(began), servers, in_transit, gains }
+}
+
+fn to_the_second(moment: Moment) -> Timestamp {
+  Timestamp.of(Moment.from_seconds(moment.seconds()))
+}
+
+// The file's own shape. Sums are Numbers, since an i128 would be written in quotes.
+data Document {
+  round: Text,
+  taken: Text,
+  servers: Map<Text, Figures>,
+  in_transit: Map<Text, json.Number>,
+  findings: List<Entry>,
+}
+
+data Entry {
+  product: Text,
+  at: Text? = none,
+  from: Text? = none,
+  to: Text? = none,
+  units: json.Number,
+}
+
+Document is Json { is_saved = true }
+
+pub fn encode(count: SavedCount) -> Text {
+  document = Document {
+    round: count.round,
+    taken: count.taken.text(),
+    servers: count.servers,
+    in_transit: Map.of_pairs(count.in_transit.map((product, units) => (product, number(units)))),
+    findings: count.gains.map((spot, gain) => entry_of(spot, gain)),
+  }
+
+  "{json.encode(document)}\n"
+}
+
+fn entry_of(spot: Spot, gain: Sum) -> Entry {
+  match spot.place {
+    :server(server) => Entry { product: spot.product, at: server, units: number(gain) }
+    :link(link) => Entry {
+      product: spot.product,
+      from: link.from,
+      to: link.to,
+      units: number(gain),
+    }
+  }
+}
+
+fn number(sum: Sum) -> json.Number {
+  json.Number.of("{sum}") else panic("an integer is a JSON number")
+}
+
+pub data NotACount { reason: Text }
+
+pub fn decode(bytes: [u8]) -> SavedCount fails NotACount {
+  Document { round, taken, servers, in_transit, findings } = json.decode<Document>(bytes) catch e {
+    fail NotACount { reason: e.public_message() }
+  }
+
+  var moving = Map<Text, Sum>()
+  for product, units in in_transit {
+    moving[product] = sum_of(units)
+    if moving[product] < 0 { fail NotACount { reason: "units in transit are below zero" } }
+  }
+
+  var gains = Map<Spot, Sum>()
+  for entry in findings {
+    spot = Spot { product: entry.product, place: place_of(entry, servers) }
+    if gains.has(spot) {
+      fail NotACount { reason: "a finding of {show(entry.product)} is listed twice" }
+    }
+
+    gains[spot] = sum_of(entry.units)
+  }
+
+  SavedCount { round, taken: time_of(taken), servers, in_transit: moving, gains }
+}
+
+fn place_of(entry: Entry, servers: Map<Text, Figures>) -> Place fails NotACount {
+  match (entry.at, entry.from, entry.to) {
+    (some(at), none, none) => :server(listed(at, servers))
+    (none, some(from), some(to)) =>
+      :link(Link { from: listed(from, servers), to: listed(to, servers) })
+    else => fail NotACount { reason: `a finding needs either "at", or "from" and "to"` }
+  }
+}
+
+fn listed(server: Str, servers: Map<Text, Figures>) -> Text fails NotACount {
+  if servers.has(server) { return server }
+  fail NotACount { reason: "it has a finding about {show(server)}, but doesn't list that server" }
+}
+
+fn sum_of(units: json.Number) -> Sum fails NotACount {
+  problem = NotACount { reason: "no count has {units.source} units" }
+  Sum.of(i128.parse(units.source) catch _ { fail problem }) else fail problem
+}
+
+fn time_of(text: Str) -> Timestamp fails NotACount {
+  if time.parse(text) is some(moment) and to_the_second(moment).text() == text {
+    return to_the_second(moment)
+  }
+
+  fail NotACount { reason: `"taken" isn't a time in UTC, to the second` }
+}
