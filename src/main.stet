@@ -5,10 +5,13 @@ import settings
 import system
 import uuid
 import /share/fleet { Server }
-import ./audit { Audit, books_balance, gain_at }
+import ./audit { Audit, Finding, books_balance, gain_at }
+import ./names { show }
 import ./problems
 import ./report
 import ./round
+import ./save_file { SaveFile }
+import ./saved { NotACount, SavedCount }
 import ./session { Limits, Mebibytes }
 import ./snapshot { Snapshot }
 import ./totals
@@ -19,6 +22,7 @@ data Options {
   timeout: Duration = 10s,     // how long to wait for each reply from a server
   rounds: Rounds = 5,          // how many rounds to try before giving up
   max_reply: Mebibytes = 256,  // the longest line to accept from a server, in MiB
+  save: cli.File?,             // save the count in this file, as JSON
 } where timeout > 0s, "--timeout has to be above zero"
 
 type Rounds = Int where 1 <= it
@@ -42,10 +46,30 @@ fn read_fleet() -> List<Server> {
   }))
 }
 
+// The count can't begin, because of a file that an option names.
+data Refusal { problems: List<Text> }
+
+fn refusal(file: cli.File, problem: Str) -> Refusal {
+  Refusal { problems: ["{show(file.text())} {problem}"] }
+}
+
+fn open_to_save(file: cli.File) -> SaveFile fails Refusal {
+  save_file.open(file.path()) catch e {
+    fail match e {
+      io.Error(failure) => refusal(file, "can't be checked before it's replaced: {failure.reason}")
+      NotACount(not_one) =>
+        refusal(file, "isn't a saved count, so it won't be replaced: {not_one.reason}")
+    }
+  }
+}
+
+// An accepted round, and when it began.
+data Taken { snapshot: Snapshot, began: Moment }
+
 // Tries rounds until one is good. The pauses give a server that crashed time to come back.
-fn take_snapshot(servers: [Server], rounds: Rounds, limits: Limits) -> Snapshot? {
+fn take_snapshot(servers: [Server], rounds: Rounds, limits: Limits) -> Taken? {
   claim if result is some(taken) {
-    every server in servers { taken.pieces.has(server.name) }
+    every server in servers { taken.snapshot.pieces.has(server.name) }
   }
 
   // A good round is never passed over.
@@ -54,24 +78,28 @@ fn take_snapshot(servers: [Server], rounds: Rounds, limits: Limits) -> Snapshot?
 
   // The snapshot is just what the last round gave, so nothing of a spoiled one is kept.
   claim if result is some(taken) {
-    last round.run returned last_taken and identical(last_taken, taken)
+    last round.run returned last_taken and identical(last_taken, taken.snapshot)
   }
 
   var retries = backoff.Backoff.new(max_attempts: rounds, first_delay: 1s, max_delay: 10s)
   for number in 1..=rounds {
     // A random name can't be mistaken for a round of an earlier run, or of another operator's.
     name = "{uuid.v4(Random.bytes(16))}"
-    return round.run(servers, name, limits, is_last: number == rounds) catch spoiled {
+    began = Clock.now()
+    snapshot = round.run(servers, name, limits, is_last: number == rounds) catch spoiled {
       for problem in spoiled.problems { say("round {number}: {problems.describe(problem)}") }
       if retries.wait() { continue }
       break
     }
+
+    return Taken { snapshot, began }
   }
 
   none
 }
 
-fn print_count(snapshot: Snapshot) -> Exit {
+fn print_count(snapshot: Snapshot, findings: [Finding]) -> Exit {
+  proved require findings == Audit(snapshot).findings()
   claim never uses Stdout except [io.write_stdout]
   claim before io.write_stdout(bytes) {
     bytes
@@ -86,8 +114,6 @@ fn print_count(snapshot: Snapshot) -> Exit {
   claim io.write_stdout called
   claim result.code
     == if io.write_stdout failed _ { 4 } else if books_balance(snapshot) { 0 } else { 1 }
-
-  findings = Audit(snapshot).findings()
 
   // Any one finding shows that the books don't balance.
   prove findings.is_empty() == books_balance(snapshot) by {
@@ -107,22 +133,30 @@ fn run(options: Options) -> Exit {
   claim never uses Stdout except [print_count]
 
   // No numbers are printed while a server of the fleet file is missing.
-  claim before print_count(snapshot) {
+  claim before print_count(snapshot, _) {
     any read_fleet() returned servers {
       every server in servers { snapshot.pieces.has(server.name) }
     }
   }
 
-  claim before print_count(snapshot) {
-    last take_snapshot returned some(taken) and identical(taken, snapshot)
+  claim before print_count(snapshot, _) {
+    last take_snapshot returned some(taken) and identical(taken.snapshot, snapshot)
   }
 
-  claim if read_fleet failed _ {
+  claim if read_fleet failed _ or open_to_save failed _ {
     result.code == 2 and print_count never called
   } else if take_snapshot returned none {
     result.code == 3 and print_count never called
+  } else if SaveFile.replace failed _ {
+    result.code == 4
   } else {
     print_count returned result
+  }
+
+  // This comes first, since the runtime won't read a fleet file that `--save` names, or say why.
+  target = options.save.map(file => open_to_save(file)) catch e {
+    for problem in e.problems { say(problem) }
+    return :bad_input
   }
 
   servers = read_fleet() catch e {
@@ -131,12 +165,21 @@ fn run(options: Options) -> Exit {
   }
 
   limits = Limits { timeout: options.timeout, max_reply: options.max_reply }
-  snapshot = take_snapshot(servers, options.rounds, limits) else {
+  Taken { snapshot, began } = take_snapshot(servers, options.rounds, limits) else {
     say("no count was taken")
     return :no_count
   }
 
-  print_count(snapshot)
+  findings = Audit(snapshot).findings()
+  exit = print_count(snapshot, findings)
+  if exit is not :output_lost and target is some(file) {
+    file.replace(SavedCount(snapshot, findings, began)) catch e {
+      say("the count couldn't be saved in {show(file.path.display())}: {e.reason}")
+      return :output_lost
+    }
+  }
+
+  exit
 }
 
 fn main() -> u8 {
