@@ -1,9 +1,12 @@
 // Checks that a reader can tell from what's printed exactly which name is meant.
 import json
+import time { Timestamp }
 import unicode
 import ./audit { Finding }
+import ./changes { Change }
 import ./problems
 import ./report
+import ./saved { SavedCount }
 import ./snapshot { Link }
 import ./tally { Tally }
 import ./totals { Totals }
@@ -49,6 +52,13 @@ fn report_of(findings: [Finding], held: Tally = Tally()) -> Text {
   )
 }
 
+fn report_since(round: Str, change: Change) -> Text {
+  taken = Timestamp.from_nanos(0)
+  count = SavedCount { round, taken, servers: Map(), in_transit: Map(), gains: Map() }
+  totals = Totals { held: Tally(), sold: Tally(), in_transit: Tally(), stocked: Tally() }
+  report.render_since(SavedCount { ..count, round: "r" }, totals, count, [change])
+}
+
 test "a name can be read back from wherever it's printed" (glyphs: Glyphs) {
   name = glyphs.map(glyph => glyph.text).join("")
   var held = Tally()
@@ -57,12 +67,16 @@ test "a name can be read back from wherever it's printed" (glyphs: Glyphs) {
 
   at_server = report_of([Finding { product: name, place: :server(name), gain: 99 }])
   on_link = report_of([Finding { product: "tea", place: :link(link), gain: 99 }])
+  fall = report_since(name, Change { product: name, measure: :fall(name, :sold), units: -99 })
   for printed in [
     between(report_of([], held), "stocked\n", " 99"),
     between(at_server, "happened\n", " 99"),
     between(at_server, " at ", "\n"),
     between(on_link, " from ", " to "),
     between(on_link, " to ", "\n"),
+    between(fall, "Since round ", ", taken"),
+    between(fall, "happened\n", " 99"),
+    between(fall, " at ", "\n"),
     between(problems.describe(:unlisted(name)), "", " is missing"),
     between(problems.describe(:missing(name, :silent)), "", " is missing"),
     between(problems.describe(:missing("east", :impostor(name))), "missing: ", " answered"),

@@ -1,7 +1,9 @@
 // Lays out a finished count for a person to read.
 import unicode
 import ./audit { Finding, Place }
+import ./changes { Change }
 import ./names { show }
+import ./saved { SavedCount }
 import ./totals { Totals }
 
 type Row = List<Text>
@@ -9,13 +11,30 @@ type Row = List<Text>
 const totals_header: Row = ["product", "held", "sold", "in transit", "total", "stocked"]
 const findings_header: Row = ["product", "units", "what happened"]
 const all_is_well = "No units appeared or vanished.\n"
+const no_changes = "Nothing appeared, vanished or fell.\n"
 
 pub fn render(round: Str, server_count: Int, totals: Totals, findings: [Finding]) -> Text {
   // The report is a heading and then the two whole tables.
   claim result.ends_with("\n\n{totals_table(totals)}\n{findings_table(findings)}")
 
-  heading = "Counted {server_count.with_noun("server", "servers")} in round {round}."
-  "{heading}\n\n{totals_table(totals)}\n{findings_table(findings)}"
+  "{heading(round, server_count)}\n\n{totals_table(totals)}\n{findings_table(findings)}"
+}
+
+// The changes since an earlier count take the place of today's findings.
+pub fn render_since(
+  today: SavedCount,
+  totals: Totals,
+  earlier: SavedCount,
+  rows: [Change],
+) -> Text {
+  top = heading(today.round, today.servers.size)
+  since = "Since round {show(earlier.round)}, taken {earlier.taken}:"
+  last = "Findings in all: {today.gains.size}"
+  "{top}\n\n{totals_table(totals)}\n{since}\n\n{changes_table(rows)}\n{last}\n"
+}
+
+fn heading(round: Str, server_count: Int) -> Text {
+  "Counted {server_count.with_noun("server", "servers")} in round {round}."
 }
 
 fn totals_table(totals: Totals) -> Text {
@@ -37,6 +56,11 @@ fn findings_table(findings: [Finding]) -> Text {
 
   if findings.is_empty() { return all_is_well }
   unicode.format_table(findings_rows(findings), [:left, :right, :left])
+}
+
+fn changes_table(changes: [Change]) -> Text {
+  if changes.is_empty() { return no_changes }
+  unicode.format_table(changes_rows(changes), [:left, :right, :left])
 }
 
 spec fn shows_totals(row: Row, totals: Totals, product: Str) -> Bool {
@@ -110,6 +134,18 @@ fn finding_row(finding: Finding) -> Row {
   gain = finding.gain
   (units, verb) = if gain > 0 { (gain, "appeared") } else { (-gain, "vanished") }
   [show(finding.product), "{units}", "{verb} {describe(finding.place)}"]
+}
+
+fn changes_rows(changes: [Change]) -> List<Row> {
+  [findings_header] + changes.map(change => change_row(change))
+}
+
+fn change_row(change: Change) -> Row {
+  Change { product, measure, units } = change
+  match measure {
+    :gain(place) => finding_row(Finding { product, place, gain: units })
+    :fall(server, figure) => [show(product), "{-units}", "fewer {figure.name} at {show(server)}"]
+  }
 }
 
 fn describe(place: Place) -> Text {

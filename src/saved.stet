@@ -41,6 +41,8 @@ pub fn SavedCount.new(snapshot: Snapshot, findings: [Finding], began: Moment) ->
   SavedCount { round: snapshot.round, taken: to_the_second(began), servers, in_transit, gains }
 }
 
+pub fn SavedCount.gain(self, spot: Spot) -> Sum { @gains.get(spot) else 0 }
+
 fn to_the_second(moment: Moment) -> Timestamp {
   Timestamp.of(Moment.from_seconds(moment.seconds()))
 }
