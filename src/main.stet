@@ -6,6 +6,7 @@ import system
 import uuid
 import /share/fleet { Server }
 import ./audit { Audit, Finding, books_balance, gain_at }
+import ./changes
 import ./names { show }
 import ./problems
 import ./report
@@ -23,6 +24,7 @@ data Options {
   rounds: Rounds = 5,          // how many rounds to try before giving up
   max_reply: Mebibytes = 256,  // the longest line to accept from a server, in MiB
   save: cli.File?,             // save the count in this file, as JSON
+  since: cli.File?,            // report what has changed since the count that's saved in this file
 } where timeout > 0s, "--timeout has to be above zero"
 
 type Rounds = Int where 1 <= it
@@ -49,18 +51,39 @@ fn read_fleet() -> List<Server> {
 // The count can't begin, because of a file that an option names.
 data Refusal { problems: List<Text> }
 
-fn refusal(file: cli.File, problem: Str) -> Refusal {
-  Refusal { problems: ["{show(file.text())} {problem}"] }
+fn refusal(file: cli.File, problems: [Text]) -> Refusal {
+  Refusal { problems: problems.map(problem => "{show(file.text())} {problem}") }
+}
+
+fn refuse(refused: Refusal) -> Exit {
+  for problem in refused.problems { say(problem) }
+  :bad_input
 }
 
 fn open_to_save(file: cli.File) -> SaveFile fails Refusal {
   save_file.open(file.path()) catch e {
     fail match e {
-      io.Error(failure) => refusal(file, "can't be checked before it's replaced: {failure.reason}")
+      io.Error(failure) =>
+        refusal(file, ["can't be checked before it's replaced: {failure.reason}"])
       NotACount(not_one) =>
-        refusal(file, "isn't a saved count, so it won't be replaced: {not_one.reason}")
+        refusal(file, ["isn't a saved count, so it won't be replaced: {not_one.reason}"])
     }
   }
+}
+
+fn read_earlier(file: cli.File, servers: [Server]) -> SavedCount fails Refusal {
+  earlier = saved.decode(io.read(file.path())) catch e {
+    fail match e {
+      io.Error(failure) => refusal(file, ["can't be read: {failure.reason}"])
+      NotACount(not_one) => refusal(file, ["isn't a saved count: {not_one.reason}"])
+    }
+  }
+
+  left_out = earlier.servers.keys().filter(name => not servers.any(server => server.name == name))
+  if left_out.is_empty() { return earlier }
+  fail refusal(file, left_out.map(name => {
+    "has {show(name)}, which isn't in the fleet file, so its stock can't be compared"
+  }))
 }
 
 // An accepted round, and when it began.
@@ -121,16 +144,25 @@ fn print_count(snapshot: Snapshot, findings: [Finding]) -> Exit {
   }
 
   text = report.render(snapshot.round, snapshot.pieces.size, totals.add_up(snapshot), findings)
+  print(text, is_all_well: findings.is_empty())
+}
+
+fn print_changes(snapshot: Snapshot, today: SavedCount, earlier: SavedCount) -> Exit {
+  rows = changes.between(earlier, today)
+  print(report.render_since(today, totals.add_up(snapshot), earlier, rows), rows.is_empty())
+}
+
+fn print(text: Str, is_all_well: Bool) -> Exit {
   io.write_stdout(text) catch e {
     say("the report is incomplete: {e}")
     return :output_lost
   }
 
-  if findings.is_empty() { :balanced } else { :unbalanced }
+  if is_all_well { :balanced } else { :unbalanced }
 }
 
 fn run(options: Options) -> Exit {
-  claim never uses Stdout except [print_count]
+  claim never uses Stdout except [print_count, print_changes]
 
   // No numbers are printed while a server of the fleet file is missing.
   claim before print_count(snapshot, _) {
@@ -143,26 +175,25 @@ fn run(options: Options) -> Exit {
     last take_snapshot returned some(taken) and identical(taken.snapshot, snapshot)
   }
 
-  claim if read_fleet failed _ or open_to_save failed _ {
+  claim if read_fleet failed _ or open_to_save failed _ or read_earlier failed _ {
     result.code == 2 and print_count never called
   } else if take_snapshot returned none {
     result.code == 3 and print_count never called
   } else if SaveFile.replace failed _ {
     result.code == 4
   } else {
-    print_count returned result
+    print_count returned result or print_changes returned result
   }
 
   // This comes first, since the runtime won't read a fleet file that `--save` names, or say why.
-  target = options.save.map(file => open_to_save(file)) catch e {
-    for problem in e.problems { say(problem) }
-    return :bad_input
-  }
+  target = options.save.map(file => open_to_save(file)) catch e { return refuse(e) }
 
   servers = read_fleet() catch e {
     say("{e}")
     return :bad_input
   }
+
+  earlier = options.since.map(file => read_earlier(file, servers)) catch e { return refuse(e) }
 
   limits = Limits { timeout: options.timeout, max_reply: options.max_reply }
   Taken { snapshot, began } = take_snapshot(servers, options.rounds, limits) else {
@@ -171,9 +202,17 @@ fn run(options: Options) -> Exit {
   }
 
   findings = Audit(snapshot).findings()
-  exit = print_count(snapshot, findings)
+  if target is none and earlier is none { return print_count(snapshot, findings) }
+
+  today = SavedCount(snapshot, findings, began)
+  exit = match earlier {
+    some(count) => print_changes(snapshot, today, count)
+    none => print_count(snapshot, findings)
+  }
+
+  // The file only moves on once all that it would move past has been reported.
   if exit is not :output_lost and target is some(file) {
-    file.replace(SavedCount(snapshot, findings, began)) catch e {
+    file.replace(today) catch e {
       say("the count couldn't be saved in {show(file.path.display())}: {e.reason}")
       return :output_lost
     }
