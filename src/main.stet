@@ -185,7 +185,8 @@ fn run(options: Options) -> Exit {
     print_count returned result or print_changes returned result
   }
 
-  // This comes first, since the runtime won't read a fleet file that `--save` names, or say why.
+  // This waits for our turn, so it has to come before `--since` is read. It's also before the fleet
+  // file, which the runtime won't read if `--save` names it.
   target = options.save.map(file => open_to_save(file)) catch e { return refuse(e) }
 
   servers = read_fleet() catch e {

@@ -4,7 +4,7 @@ import json
 import net
 import streams
 import tasks
-import server/scenarios { CommandResult, host, run_command, wait }
+import server/scenarios { CommandResult, host, run_command }
 import /share/protocol { Flow, LinkLog, Reply, Request, State, Transfer }
 import ./main
 import ./samples { tea }
@@ -94,8 +94,7 @@ pub fn with_pair(scene: fn()) {
     () => {
       set_books((100, 77, 20), (50, 38, 5), :in_transit)
       set_delay(10ms)
-      for name in ["east", "west"] { _ = host(name).start_command("", program: "pair") }
-      wait(100ms)
+      for name in ["east", "west"] { host(name).start_service("", program: "pair") }
       scene()
     },
   )
