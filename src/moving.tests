@@ -7,7 +7,7 @@ import server/scenarios {
 }
 import ./pair { rounds_asked, set_books, set_delay, with_pair }
 import ./samples { saved_sample }
-import ./saved
+import ./saved { SavedCount }
 
 const both = "fleet --since count.json --save count.json"
 const loss = "2  vanished at west\n"
@@ -83,5 +83,42 @@ test "a file that can't be locked is reported on, and isn't replaced" with scena
     count = run_command(both)
     expect count.exit_code == 4 and count.stdout.contains(loss)
     expect count.stderr.contains("count.json") and read_file("count.json") == saved_sample
+  })
+}
+
+// Whatever failed, the file has the old count or the whole of a new one, which has been reported.
+test "no fault loses a change, or repeats one that the file is past" with scenarios {
+  set_time_limit(120s)
+  with_new_loss(() => {
+    count = simulate(() => run_command("{both} --rounds 2 --timeout 1s"))
+
+    // Only what's on the disk after a power cut counts.
+    main_host().power_loss()
+    has_moved = read_file("count.json") != saved_sample
+    expect count.exit_code != 0 and (has_moved or count.exit_code != 1)
+    if has_moved {
+      expect count.stdout.starts_with("Counted 2 servers in round {saved_round()}.\n")
+      expect count.stdout.ends_with("{loss}\nFindings in all: 1\n")
+    }
+
+    next = run_command(both)
+    expect next.exit_code == Int(not has_moved) and next.stdout.contains(loss) == not has_moved
+  })
+}
+
+test "a first count is saved whole or not at all, whatever fails" with scenarios {
+  set_time_limit(120s)
+  with_pair(() => {
+    count = simulate(() => run_command("fleet --save count.json --rounds 2 --timeout 1s"))
+    main_host().power_loss()
+    if read_file("count.json") is some(text) {
+      kept = saved.decode(text)
+      expect kept
+        == SavedCount { ..saved.decode(saved_sample), round: kept.round, taken: kept.taken }
+      expect count.stdout.starts_with("Counted 2 servers in round {kept.round}.\n")
+      expect count.stdout.ends_with("7  vanished at west\n")
+    } else {
+      expect count.exit_code is not 0 | 1
+    }
   })
 }
