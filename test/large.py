@@ -44,10 +44,20 @@ def replies(name):
 
 
 def serve(listener, text):
-    connection, _ = listener.accept()
-    with connection:
-        request = json.loads(connection.makefile().readline())
-        connection.sendall(text.replace(b"ROUND", request["round"].encode()))
+    while True:
+        connection, _ = listener.accept()
+        with connection:
+            request = json.loads(connection.makefile().readline())
+            connection.sendall(text.replace(b"ROUND", request["round"].encode()))
+
+
+def count(*options):
+    began = time.monotonic()
+    command = [os.environ["PROGRAM"], "fleet.json", "--rounds", "1", *options]
+    run = subprocess.run(command, capture_output=True, text=True, timeout=300)
+    print(f"counted in {time.monotonic() - began:.1f} s", *options)
+    assert run.returncode == 1, run.stderr
+    return run.stdout.split("\n\n")
 
 
 fleet = {}
@@ -60,13 +70,7 @@ for name in names:
 with open("fleet.json", "w") as file:
     json.dump(fleet, file)
 
-began = time.monotonic()
-command = [os.environ["PROGRAM"], "fleet.json", "--rounds", "1"]
-count = subprocess.run(command, capture_output=True, text=True, timeout=300)
-print(f"counted in {time.monotonic() - began:.1f} s")
-assert count.returncode == 1, count.stderr
-
-_, totals, findings = count.stdout.split("\n\n")
+_, totals, findings = count()
 stocked, sold = STOCK * server_count, SOLD * server_count
 for i, (product, line) in enumerate(zip(products, totals.splitlines()[1:], strict=True)):
     moving = server_count * (server_count - 1) if i < LOGGED else 0
@@ -76,3 +80,23 @@ for i, (product, line) in enumerate(zip(products, totals.splitlines()[1:], stric
 
 expected = f"{products[0]} 1 vanished on the way from {names[0]} to {names[-1]}"
 assert [line.split() for line in findings.splitlines()[1:]] == [expected.split()], findings
+
+assert count("--save", "count.json")[1:] == [totals, findings]
+
+# Every server's figures have fallen since, and it has lost a unit, of every product.
+with open("count.json") as file:
+    saved = json.load(file)
+for name, figures in saved["servers"].items():
+    figures.update(sold=each_product(SOLD + 2), stocked=each_product(STOCK + 3))
+    saved["findings"] += [{"product": product, "at": name, "units": 1} for product in products]
+with open("count.json", "w") as file:
+    json.dump(saved, file)
+
+_, same_totals, _, changes, last = count("--since", "count.json", "--save", "count.json")
+assert (same_totals, last) == (totals, "Findings in all: 1\n")
+rows = [f"1 vanished at {name}" for name in sorted(names)]
+for name in sorted(names):
+    rows += [f"2 fewer sold at {name}", f"3 fewer stocked at {name}"]
+due = (f"{product} {row}" for product in products for row in rows)
+for line, expected in zip(changes.splitlines()[1:], due, strict=True):
+    assert line.split() == expected.split(), line
