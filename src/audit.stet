@@ -68,6 +68,18 @@ pub spec fn times_listed(findings: [Finding], place: Place, product: Str) -> Int
   findings.count(finding => finding.place == place and finding.product == product)
 }
 
+// Each place where a product's books don't balance is listed once, and nothing else is.
+pub spec fn are_findings_of(findings: [Finding], snapshot: Snapshot) -> Bool {
+  every finding in findings {
+    finding.gain != 0 and finding.gain == gain_at(snapshot, finding.place, finding.product)
+  }
+    and every place: Place {
+      every product: Text {
+        times_listed(findings, place, product) == Int(gain_at(snapshot, place, product) != 0)
+      }
+    }
+}
+
 pub fn Audit.new(snapshot: Snapshot) -> Audit {
   claim every place: Place {
     every product: Text {

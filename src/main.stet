@@ -5,8 +5,8 @@ import settings
 import system
 import uuid
 import /share/fleet { Server }
-import ./audit { Audit, Finding, books_balance, gain_at }
-import ./changes
+import ./audit { Audit, Finding, are_findings_of, books_balance, gain_at }
+import ./changes { is_unchanged }
 import ./names { show }
 import ./problems
 import ./report
@@ -72,6 +72,12 @@ fn open_to_save(file: cli.File) -> SaveFile fails Refusal {
 }
 
 fn read_earlier(file: cli.File, servers: [Server]) -> SavedCount fails Refusal {
+  claim if succeeds {
+    every name, _ in result.servers {
+      any server in servers { server.name == name }
+    }
+  }
+
   earlier = saved.decode(io.read(file.path())) catch e {
     fail match e {
       io.Error(failure) => refusal(file, ["can't be read: {failure.reason}"])
@@ -123,6 +129,7 @@ fn take_snapshot(servers: [Server], rounds: Rounds, limits: Limits) -> Taken? {
 
 fn print_count(snapshot: Snapshot, findings: [Finding]) -> Exit {
   proved require findings == Audit(snapshot).findings()
+  proved require are_findings_of(findings, snapshot)
   claim never uses Stdout except [io.write_stdout]
   claim before io.write_stdout(bytes) {
     bytes
@@ -148,6 +155,25 @@ fn print_count(snapshot: Snapshot, findings: [Finding]) -> Exit {
 }
 
 fn print_changes(snapshot: Snapshot, today: SavedCount, earlier: SavedCount) -> Exit {
+  proved require today.is_of(snapshot)
+  proved require every server, _ in earlier.servers { snapshot.pieces.has(server) }
+  claim never uses Stdout except [io.write_stdout]
+
+  // The totals are the snapshot's alone.
+  claim before io.write_stdout(bytes) {
+    bytes
+      == report.render_since(
+        today,
+        totals.add_up(snapshot),
+        earlier,
+        changes.between(earlier, today),
+      ).bytes
+  }
+
+  claim io.write_stdout called
+  claim result.code
+    == if io.write_stdout failed _ { 4 } else if is_unchanged(earlier, today) { 0 } else { 1 }
+
   rows = changes.between(earlier, today)
   print(report.render_since(today, totals.add_up(snapshot), earlier, rows), rows.is_empty())
 }
@@ -175,15 +201,44 @@ fn run(options: Options) -> Exit {
     last take_snapshot returned some(taken) and identical(taken.snapshot, snapshot)
   }
 
+  // Nor does a saved count stand in for one.
+  claim before print_changes(snapshot, _, _) {
+    any read_fleet() returned servers {
+      every server in servers { snapshot.pieces.has(server.name) }
+    }
+  }
+
+  claim before print_changes(snapshot, _, _) {
+    last take_snapshot returned some(taken) and identical(taken.snapshot, snapshot)
+  }
+
+  claim before print_changes(_, _, earlier) {
+    last read_earlier returned count and identical(count, earlier)
+  }
+
   claim if read_fleet failed _ or open_to_save failed _ or read_earlier failed _ {
-    result.code == 2 and print_count never called
+    result.code == 2 and take_snapshot never called and io.write_stdout never called
   } else if take_snapshot returned none {
-    result.code == 3 and print_count never called
+    result.code == 3 and io.write_stdout never called
   } else if SaveFile.replace failed _ {
     result.code == 4
+  } else if options.since is none {
+    print_count returned result
   } else {
-    print_count returned result or print_changes returned result
+    print_changes returned result
   }
+
+  // What's saved is the accepted round, and only once a report has been written.
+  claim before SaveFile.replace(_, count) {
+    io.write_stdout returned _
+      and last take_snapshot returned some(taken)
+      and count.is_of(taken.snapshot)
+  }
+
+  claim if options.save is not none and result.code <= 1 { SaveFile.replace returned _ }
+
+  // A run has its turn at the file before it reads what it will compare with.
+  claim before read_earlier(_, _) { options.save is none or open_to_save returned _ }
 
   // This waits for our turn, so it has to come before `--since` is read. It's also before the fleet
   // file, which the runtime won't read if `--save` names it.

@@ -27,15 +27,26 @@ pub fn render_since(
   earlier: SavedCount,
   rows: [Change],
 ) -> Text {
+  // The report has the two whole tables.
+  claim result.ends_with(
+    "\n\n{totals_table(totals)}\n{since_line(earlier)}\n\n{changes_table(rows)}\n{last_line(today)}\n"
+  )
+
   top = heading(today.round, today.servers.size)
-  since = "Since round {show(earlier.round)}, taken {earlier.taken}:"
-  last = "Findings in all: {today.gains.size}"
+  since = since_line(earlier)
+  last = last_line(today)
   "{top}\n\n{totals_table(totals)}\n{since}\n\n{changes_table(rows)}\n{last}\n"
 }
 
 fn heading(round: Str, server_count: Int) -> Text {
   "Counted {server_count.with_noun("server", "servers")} in round {round}."
 }
+
+fn since_line(earlier: SavedCount) -> Text {
+  "Since round {show(earlier.round)}, taken {earlier.taken}:"
+}
+
+fn last_line(today: SavedCount) -> Text { "Findings in all: {today.gains.size}" }
 
 fn totals_table(totals: Totals) -> Text {
   claim any unicode.format_table(rows, _) returned table {
@@ -59,6 +70,14 @@ fn findings_table(findings: [Finding]) -> Text {
 }
 
 fn changes_table(changes: [Change]) -> Text {
+  claim if changes.is_empty() {
+    result == no_changes
+  } else {
+    any unicode.format_table(rows, _) returned table {
+      result == table and lists_changes(rows, changes)
+    }
+  }
+
   if changes.is_empty() { return no_changes }
   unicode.format_table(changes_rows(changes), [:left, :right, :left])
 }
@@ -136,11 +155,33 @@ fn finding_row(finding: Finding) -> Row {
   [show(finding.product), "{units}", "{verb} {describe(finding.place)}"]
 }
 
+spec fn shows_change(row: Row, change: Change) -> Bool {
+  match change.measure {
+    :gain(place) =>
+      shows_finding(row, Finding { product: change.product, place, gain: change.units })
+    :fall(server, figure) => row is [product, units, what]
+      and product == show(change.product)
+      and units == signed_decimal(-change.units)
+      and what == "fewer {if figure is :sold { "sold" } else { "stocked" }} at {show(server)}"
+  }
+}
+
+// Below the header, each change has one row, in order.
+spec fn lists_changes(rows: [Row], changes: [Change]) -> Bool {
+  rows.size == changes.size + 1
+    and rows[0] == findings_header
+    and every i, change in changes { shows_change(rows[i + 1], change) }
+}
+
 fn changes_rows(changes: [Change]) -> List<Row> {
+  claim lists_changes(result, changes)
+
   [findings_header] + changes.map(change => change_row(change))
 }
 
 fn change_row(change: Change) -> Row {
+  claim shows_change(result, change)
+
   Change { product, measure, units } = change
   match measure {
     :gain(place) => finding_row(Finding { product, place, gain: units })

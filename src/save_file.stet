@@ -13,9 +13,11 @@ type Turn = no_file | held(io.File) | refused(io.Error)
 // Waits for any other run that's saving to this file. Otherwise two runs could compare with the
 // same saved count, and one would report a change that the file had already moved past.
 pub fn open(path: Path) -> SaveFile fails io.Error | NotACount {
-  stat = io.stat(path) else {
-    return SaveFile { path, seen: file_changes.Snapshot { bytes: none }, turn: :no_file }
-  }
+  // What may be replaced has been read as a saved count.
+  claim if succeeds and result.seen.bytes is some(bytes) { saved.decode(bytes) returned _ }
+
+  stat = io.stat(path)
+    else return SaveFile { path, seen: file_changes.Snapshot { bytes: none }, turn: :no_file }
 
   // Reading a pipe or a terminal could wait for ever.
   if stat.kind is not :file { fail NotACount { reason: "it isn't a regular file" } }
