@@ -58,6 +58,7 @@
   as we write it, or if a number is one that no count can give: a fraction, a negative figure, a
   server's figure above 2^63 - 1, or a sum of 2^126 or more either way.
 - A `--save` file that can't be read, or is a folder, a pipe or a device, is refused with exit code 2.
+  If it's a saved count that can't be written to or locked, the report is printed, and saving fails.
 - A run that saves waits, for as long as it takes, for any other that's saving to the same file, before
   it reads a saved count or asks a server. If the file is made or changed in another way during the
   count, it's left alone, and saving fails. So of two first counts at once, only one is saved.
