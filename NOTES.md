@@ -1,9 +1,11 @@
 # Notes
 
 ## Open questions
-- **Should a server be able to leave the fleet?** `--since` refuses a saved count that has a server
-  which the fleet file leaves out. So after one is retired, the check has to start again with `--save`
-  alone, and a fall in `sold` or `stocked` between those two counts is never reported.
+- **What should `--product` do when `--since` and `--save` name one file, and a product that isn't shown
+  has changed?** The ticket has the report leave that change out and the file take it in, so nobody would
+  ever hear of it, against rule 9. For now the report is printed, the file is left alone, and the exit
+  code is 4, until a check that shows the change has moved the file. If only shown products have changed,
+  or the files differ, the count is saved.
 
 ## Rules that must always hold
 1. Every unit is counted once, as held, sold or in transit.
@@ -15,7 +17,7 @@
 5. A round that's spoiled by a crash is started again, and nothing of it is kept.
 6. Units that appeared or vanished are reported at the server or link where it happened, even if
    they cancel out, and nothing is reported where the books balance. With `--since`, that's so of the
-   difference from the saved count.
+   difference from the saved count. With `--product`, it's so of the products that are named.
 7. The sale doesn't pause for a count.
 8. No server is called missing only because its logs are late.
 9. When `--since` and `--save` name one file, it never moves past a change that wasn't reported. Once
@@ -23,6 +25,8 @@
 10. A saved count is whole and comes from one accepted round, whatever crashes.
 11. Nothing in a saved count enters today's totals, or stands in for a missing server.
 12. `--save` never replaces a file that isn't a saved count.
+13. A product that's shown has exactly the figures and rows that it has in the full report.
+14. Choosing products never changes whether a round is accepted, or who is named as missing.
 
 ## Other rules
 - A product's total includes its sold units, so it equals what was stocked if nothing went astray.
@@ -53,6 +57,9 @@
   as a JSON string, such as `"tea\u200e"`. Letters that merely look alike are printed as they are.
 - A product has a row of totals if some server lists it as held, sold, stocked or in a log, even with
   zero units. One that's only in a link's running totals has none, but can have findings.
+- A name that `--product` gives and that has no totals still has its findings and changes shown, and they
+  set the exit code. `no totals for` is said before the report is written, in the heading's order.
+- `Showing only:` sorts names byte by byte, before any quoting. A comma doesn't get a name quoted.
 - A saved count may have fields that we don't know, which a save drops, and findings in any order or
   of zero units. It isn't one if a finding has both `at` and an end of a link, if `taken` isn't written
   as we write it, or if a number is one that no count can give: a fraction, a negative figure, a
