@@ -1,4 +1,5 @@
 // Finds where units appeared or vanished, by balancing the books of each server and each link.
+import ./selection { Selection }
 import ./snapshot { Link, Piece, Snapshot }
 import ./tally { Tally, units_carried, units_in }
 
@@ -51,9 +52,11 @@ pub spec fn gain_at(snapshot: Snapshot, place: Place, product: Str) -> Int {
   }
 }
 
-pub spec fn books_balance(snapshot: Snapshot) -> Bool {
+pub spec fn books_balance(snapshot: Snapshot, selection: Selection) -> Bool {
   every place: Place {
-    every product: Text { gain_at(snapshot, place, product) == 0 }
+    every product: Text {
+      not selection.shows(product) or gain_at(snapshot, place, product) == 0
+    }
   }
 }
 

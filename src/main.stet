@@ -13,6 +13,7 @@ import ./report
 import ./round
 import ./save_file { SaveFile }
 import ./saved { NotACount, SavedCount }
+import ./selection { Selection }
 import ./session { Limits, Mebibytes }
 import ./snapshot { Snapshot }
 import ./totals
@@ -25,11 +26,12 @@ data Options {
   max_reply: Mebibytes = 256,  // the longest line to accept from a server, in MiB
   save: cli.File?,             // save the count in this file, as JSON
   since: cli.File?,            // report what has changed since the count that's saved in this file
+  products: List<Text>,        // show only this product
 } where timeout > 0s, "--timeout has to be above zero"
 
 type Rounds = Int where 1 <= it
 
-Options is cli.Cli { fleet as "FLEET" }
+Options is cli.Cli { fleet as "FLEET", products as "--product NAME" }
 
 table Exit    | code: u8 {
   balanced    | 0
@@ -127,7 +129,7 @@ fn take_snapshot(servers: [Server], rounds: Rounds, limits: Limits) -> Taken? {
   none
 }
 
-fn print_count(snapshot: Snapshot, findings: [Finding]) -> Exit {
+fn print_count(snapshot: Snapshot, take findings: List<Finding>, selection: Selection) -> Exit {
   proved require findings == Audit(snapshot).findings()
   proved require are_findings_of(findings, snapshot)
   claim never uses Stdout except [io.write_stdout]
@@ -137,20 +139,29 @@ fn print_count(snapshot: Snapshot, findings: [Finding]) -> Exit {
         snapshot.round,
         snapshot.pieces.size,
         totals.add_up(snapshot),
-        Audit(snapshot).findings(),
+        Audit(snapshot).findings().filter(finding => selection.shows(finding.product)),
+        selection,
       ).bytes
   }
 
   claim io.write_stdout called
   claim result.code
-    == if io.write_stdout failed _ { 4 } else if books_balance(snapshot) { 0 } else { 1 }
+    == if io.write_stdout failed _ { 4 } else if books_balance(snapshot, selection) { 0 } else { 1 }
+
+  findings.retain(finding => selection.shows(finding.product))
 
   // Any one finding shows that the books don't balance.
-  prove findings.is_empty() == books_balance(snapshot) by {
+  prove findings.is_empty() == books_balance(snapshot, selection) by {
     prove if findings.first() is some(first) { gain_at(snapshot, first.place, first.product) != 0 }
   }
 
-  text = report.render(snapshot.round, snapshot.pieces.size, totals.add_up(snapshot), findings)
+  text = report.render(
+    snapshot.round,
+    snapshot.pieces.size,
+    totals.add_up(snapshot),
+    findings,
+    selection,
+  )
   print(text, is_all_well: findings.is_empty())
 }
 
@@ -191,13 +202,13 @@ fn run(options: Options) -> Exit {
   claim never uses Stdout except [print_count, print_changes]
 
   // No numbers are printed while a server of the fleet file is missing.
-  claim before print_count(snapshot, _) {
+  claim before print_count(snapshot, _, _) {
     any read_fleet() returned servers {
       every server in servers { snapshot.pieces.has(server.name) }
     }
   }
 
-  claim before print_count(snapshot, _) {
+  claim before print_count(snapshot, _, _) {
     last take_snapshot returned some(taken) and identical(taken.snapshot, snapshot)
   }
 
@@ -257,13 +268,14 @@ fn run(options: Options) -> Exit {
     return :no_count
   }
 
+  selection = Selection(options.products)
   findings = Audit(snapshot).findings()
-  if target is none and earlier is none { return print_count(snapshot, findings) }
+  if target is none and earlier is none { return print_count(snapshot, findings, selection) }
 
   today = SavedCount(snapshot, findings, began)
   exit = match earlier {
     some(count) => print_changes(snapshot, today, count)
-    none => print_count(snapshot, findings)
+    none => print_count(snapshot, findings, selection)
   }
 
   // The file only moves on once all that it would move past has been reported.

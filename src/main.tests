@@ -94,7 +94,7 @@ fn with_tool(scene: fn()) {
 }
 
 // A server with no acts is down.
-fn count_with(east: Str, west: Str, rounds: Int = 1) -> CommandResult {
+fn count_with(east: Str, west: Str, rounds: Int = 1, options: Str = "") -> CommandResult {
   for (name, acts) in [("east", east), ("west", west)] {
     machine = host(name)
     if not acts.is_empty() {
@@ -103,7 +103,7 @@ fn count_with(east: Str, west: Str, rounds: Int = 1) -> CommandResult {
   }
 
   wait(100ms)
-  run_command("fleet --rounds {rounds} --max-reply 1")
+  run_command("fleet --rounds {rounds} --max-reply 1 {options}")
 }
 
 fn no_count(problems: [Str]) -> CommandResult {
@@ -203,6 +203,15 @@ test "a spoiled round says what went wrong, and gives no numbers" with scenarios
   failure = each(Failure.all)
   with_tool(() => {
     expect count_with("ok", failure.act) == no_count([failure.problem])
+  })
+}
+
+// Only west has mugs, and no link has carried any.
+test "choosing products doesn't change what's wrong with a round" with scenarios {
+  failure = each(Failure.all)
+  with_tool(() => {
+    expect count_with("ok", failure.act, options: "--product mug --product absent")
+      == no_count([failure.problem])
   })
 }
 

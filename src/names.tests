@@ -7,6 +7,7 @@ import ./changes { Change }
 import ./problems
 import ./report
 import ./saved { SavedCount }
+import ./selection { Selection }
 import ./snapshot { Link }
 import ./tally { Tally }
 import ./totals { Totals }
@@ -43,12 +44,13 @@ fn between(text: Str, before: Str, after: Str) -> Str {
   rest.cut_text(after).0
 }
 
-fn report_of(findings: [Finding], held: Tally = Tally()) -> Text {
+fn report_of(findings: [Finding], held: Tally = Tally(), products: [Text] = []) -> Text {
   report.render(
     "r",
     1,
     Totals { held, sold: Tally(), in_transit: Tally(), stocked: Tally() },
     findings,
+    Selection(products),
   )
 }
 
@@ -70,6 +72,7 @@ test "a name can be read back from wherever it's printed" (glyphs: Glyphs) {
   fall = report_since(name, Change { product: name, measure: :fall(name, :sold), units: -99 })
   for printed in [
     between(report_of([], held), "stocked\n", " 99"),
+    between(report_of([], products: [name]), "Showing only: ", "\n"),
     between(at_server, "happened\n", " 99"),
     between(at_server, " at ", "\n"),
     between(on_link, " from ", " to "),

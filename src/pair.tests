@@ -13,8 +13,9 @@ import ./snapshot { Piece }
 // A server's stocked, held and sold tea.
 pub type Books = (Int, Int, Int)
 
-// What has become of the 3 tea that east sent to west.
-pub type Fate = in_transit | arrived | lost
+// What has become of the 3 tea that east sent to west. With `unsent`, west logs a transfer
+// that east hasn't made.
+pub type Fate = in_transit | arrived | lost | unsent
 
 fn piece_of(server: Str, peer: Str, books: Books) -> Piece {
   unused = Map.of_pairs([("{peer}", Flow { last: 0, units: Map() })])
@@ -32,8 +33,15 @@ fn piece_of(server: Str, peer: Str, books: Books) -> Piece {
   Piece { state, logs: Map.of_pairs([("{peer}", log)]) }
 }
 
-pub fn set_books(east: Books, west: Books, fate: Fate) {
+// `others` are west's other products.
+pub fn set_books(east: Books, west: Books, fate: Fate, others: [(Str, Books)] = []) {
   var sender = piece_of("east", "west", east), receiver = piece_of("west", "east", west)
+  for (product, (stocked, held, sold)) in others {
+    receiver.state.stocked[product] = stocked
+    receiver.state.held[product] = held
+    receiver.state.sold[product] = sold
+  }
+
   sender.state.sent["west"] = Flow { last: 1, units: tea(3) }
   receiver.logs["east"].last_sent = 1
   match fate {
@@ -41,6 +49,8 @@ pub fn set_books(east: Books, west: Books, fate: Fate) {
       receiver.logs["east"].transfers.push(Transfer { number: 1, product: "tea", units: 3 })
     :arrived => receiver.state.received["east"] = Flow { last: 1, units: tea(3) }
     :lost => {}
+    :unsent =>
+      receiver.logs["east"].transfers.push(Transfer { number: 2, product: "tea", units: 3 })
   }
 
   for piece in [sender, receiver] {

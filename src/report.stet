@@ -4,6 +4,7 @@ import ./audit { Finding, Place }
 import ./changes { Change }
 import ./names { show }
 import ./saved { SavedCount }
+import ./selection { Selection }
 import ./totals { Totals }
 
 type Row = List<Text>
@@ -13,11 +14,19 @@ const findings_header: Row = ["product", "units", "what happened"]
 const all_is_well = "No units appeared or vanished.\n"
 const no_changes = "Nothing appeared, vanished or fell.\n"
 
-pub fn render(round: Str, server_count: Int, totals: Totals, findings: [Finding]) -> Text {
+// `findings` are those of the selected products.
+pub fn render(
+  round: Str,
+  server_count: Int,
+  totals: Totals,
+  findings: [Finding],
+  selection: Selection,
+) -> Text {
   // The report is a heading and then the two whole tables.
-  claim result.ends_with("\n\n{totals_table(totals)}\n{findings_table(findings)}")
+  claim result.ends_with("\n\n{totals_table(totals, selection)}\n{findings_table(findings)}")
 
-  "{heading(round, server_count)}\n\n{totals_table(totals)}\n{findings_table(findings)}"
+  top = heading(round, server_count, selection)
+  "{top}\n\n{totals_table(totals, selection)}\n{findings_table(findings)}"
 }
 
 // The changes since an earlier count take the place of today's findings.
@@ -29,17 +38,19 @@ pub fn render_since(
 ) -> Text {
   // The report has the two whole tables.
   claim result.ends_with(
-    "\n\n{totals_table(totals)}\n{since_line(earlier)}\n\n{changes_table(rows)}\n{last_line(today)}\n"
+    "\n\n{totals_table(totals, Selection([]))}\n{since_line(earlier)}\n\n{changes_table(rows)}\n{last_line(today)}\n"
   )
 
-  top = heading(today.round, today.servers.size)
+  top = heading(today.round, today.servers.size, Selection([]))
   since = since_line(earlier)
   last = last_line(today)
-  "{top}\n\n{totals_table(totals)}\n{since}\n\n{changes_table(rows)}\n{last}\n"
+  "{top}\n\n{totals_table(totals, Selection([]))}\n{since}\n\n{changes_table(rows)}\n{last}\n"
 }
 
-fn heading(round: Str, server_count: Int) -> Text {
-  "Counted {server_count.with_noun("server", "servers")} in round {round}."
+fn heading(round: Str, server_count: Int, selection: Selection) -> Text {
+  counted = "Counted {server_count.with_noun("server", "servers")} in round {round}."
+  if selection.names.is_empty() { return counted }
+  "{counted}\nShowing only: {selection.sorted_names().map(name => show(name)).join(", ")}"
 }
 
 fn since_line(earlier: SavedCount) -> Text {
@@ -48,12 +59,19 @@ fn since_line(earlier: SavedCount) -> Text {
 
 fn last_line(today: SavedCount) -> Text { "Findings in all: {today.gains.size}" }
 
-fn totals_table(totals: Totals) -> Text {
+fn totals_table(totals: Totals, selection: Selection) -> Text {
   claim any unicode.format_table(rows, _) returned table {
-    result == table and lists_totals(rows, totals)
+    result == table and lists_totals(rows, totals, selection)
   }
 
-  unicode.format_table(totals_rows(totals), [:left, :right, :right, :right, :right, :right])
+  unicode.format_table(totals_rows(totals, selection), [
+    :left,
+    :right,
+    :right,
+    :right,
+    :right,
+    :right,
+  ])
 }
 
 fn findings_table(findings: [Finding]) -> Text {
@@ -94,20 +112,22 @@ spec fn shows_totals(row: Row, totals: Totals, product: Str) -> Bool {
     )
 }
 
-// Below the header, each product has one row, in order.
-spec fn lists_totals(rows: [Row], totals: Totals) -> Bool {
-  products = totals.products()
+// Below the header, each selected product has one row, in order.
+spec fn lists_totals(rows: [Row], totals: Totals, selection: Selection) -> Bool {
+  products = totals.products(selection)
   rows.size == products.size + 1
     and rows[0] == totals_header
     and every i, product in products { shows_totals(rows[i + 1], totals, product) }
     and every i in 1..products.size { products[i - 1] < products[i] }
-    and every product: Text { totals.has(product) == products.has(product) }
+    and every product: Text {
+      products.has(product) == (totals.has(product) and selection.shows(product))
+    }
 }
 
-fn totals_rows(totals: Totals) -> List<Row> {
-  claim lists_totals(result, totals)
+fn totals_rows(totals: Totals, selection: Selection) -> List<Row> {
+  claim lists_totals(result, totals, selection)
 
-  [totals_header] + totals.products().map(product => totals_row(totals, product))
+  [totals_header] + totals.products(selection).map(product => totals_row(totals, product))
 }
 
 fn totals_row(totals: Totals, product: Str) -> Row {

@@ -1,10 +1,11 @@
 import ./audit { Audit }
 import ./samples { sample_with }
+import ./selection { Selection }
 import ./snapshot { Piece }
 
 fn report_after(change: fn(edit Map<Text, Piece>)) -> Text {
   sample = sample_with(change)
-  render("r", 2, totals.add_up(sample), Audit(sample).findings())
+  render("r", 2, totals.add_up(sample), Audit(sample).findings(), Selection([]))
 }
 
 test "a count that balances" {

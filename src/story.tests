@@ -27,6 +27,7 @@ type Event = sell(Name, Amount) | miscount(Name, Error) | pass(from: Name, to: N
 
 data Step { product: Product, event: Event }
 type Steps = List<Step> where it.size <= 30
+type Chosen = List<Product> where 1 <= it.size <= 4
 
 const stock = 100  // Each server starts with this much of each product, so none can run out.
 
@@ -156,10 +157,15 @@ fn finding_lines(steps: [Step], product: Product) -> List<Text> {
   })
 }
 
-fn expect_report_of(steps: [Step]) {
-  findings = Product.all.flat_map(product => finding_lines(steps, product))
+fn expect_report_of(steps: [Step], chosen: [Product] = []) {
+  shown = Product.all.filter(product => chosen.is_empty() or chosen.has(product))
+  findings = shown.flat_map(product => finding_lines(steps, product))
   var due: List<Text> = ["", "product held sold in transit total stocked"]
-  for product in Product.all { due.push(totals_line(steps, product)) }
+  if not chosen.is_empty() {
+    due.insert(0, "Showing only: {shown.map(product => product.label).join(", ")}")
+  }
+
+  for product in shown { due.push(totals_line(steps, product)) }
   due.push("")
   due.push(
     if findings.is_empty() {
@@ -185,7 +191,8 @@ fn expect_report_of(steps: [Step]) {
       }
 
       wait(100ms)
-      count = run_command("fleet --rounds 1")
+      options = chosen.map(product => " --product {product.label}").join("")
+      count = run_command("fleet --rounds 1{options}")
       expect count.stderr == "" and count.exit_code == Int(not findings.is_empty())
       lines = count.stdout.lines().map(line => line.words().list().join(" "))
       expect lines[0].starts_with("Counted 3 servers in round ")
@@ -196,6 +203,11 @@ fn expect_report_of(steps: [Step]) {
 
 test "the report tells what happened in the sale, and nothing else" (steps: Steps) with scenarios {
   expect_report_of(steps)
+}
+
+test "chosen products have their own part of the story, and no more" (steps: Steps, chosen: Chosen)
+    with scenarios {
+  expect_report_of(steps, chosen)
 }
 
 test "mishaps only cancel out at one place, and for one product" with scenarios {

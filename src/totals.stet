@@ -1,4 +1,5 @@
 // Adds up a snapshot, product by product.
+import ./selection { Selection }
 import ./snapshot { Piece, Snapshot }
 import ./tally { Tally, carries, units_carried, units_in }
 
@@ -69,9 +70,12 @@ pub fn Totals.total(self, product: Str) -> i128 {
   @held.units(product) + @sold.units(product) + @in_transit.units(product)
 }
 
-// Lists every product that's held, sold, in transit or stocked, in order.
-pub fn Totals.products(self) -> List<Text> {
-  claim every product: Text { result.has(product) == @has(product) }
+// Lists every selected product that's held, sold, in transit or stocked, in order.
+pub fn Totals.products(self, selection: Selection) -> List<Text> {
+  claim every product: Text {
+    result.has(product) == (@has(product) and selection.shows(product))
+  }
+
   claim every i in 1..result.size { result[i - 1] < result[i] }  // So none is listed twice.
 
   var products = Set.of(@stocked.sums.keys())
@@ -79,6 +83,7 @@ pub fn Totals.products(self) -> List<Text> {
   products.extend(@sold.sums.keys())
   products.extend(@in_transit.sums.keys())
   prove every product: Text { products.has(product) == @has(product) }
-  prove every product: Text { products.keys().has(product) == @has(product) }
+  products.retain(product => selection.shows(product))
+  prove every product: Text { products.keys().has(product) == products.has(product) }
   products.keys().sorted()
 }

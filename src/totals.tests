@@ -1,8 +1,9 @@
 import ./samples { sample_with, tea }
+import ./selection { Selection }
 
 test "units in transit are counted beside those that are held and sold" {
   totals = add_up(sample_with(_ => {}))
-  expect totals.products() == ["mug", "tea"]
+  expect totals.products(Selection([])) == ["mug", "tea"]
   expect totals.held.units("tea") == 76 and totals.sold.units("tea") == 12
   expect totals.in_transit.units("tea") == 12
   expect totals.total("tea") == 100 and totals.stocked.units("tea") == 100
@@ -17,7 +18,7 @@ test "a product that's only in one column is still listed" {
     pieces["west"].logs["east"].transfers[0].product = "a"
   }))
 
-  expect totals.products() == ["a", "b", "c", "d", "mug", "tea"]
+  expect totals.products(Selection([])) == ["a", "b", "c", "d", "mug", "tea"]
 }
 
 test "the largest counts add up exactly" {
