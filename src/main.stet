@@ -16,7 +16,7 @@ import ./saved { NotACount, SavedCount }
 import ./selection { Selection }
 import ./session { Limits, Mebibytes }
 import ./snapshot { Snapshot }
-import ./totals
+import ./totals { Totals }
 
 // Takes one consistent count of the stock on a fleet of servers, while they go on selling.
 data Options {
@@ -43,6 +43,10 @@ table Exit    | code: u8 {
 
 // Servers' words end up in messages, so control characters are escaped.
 fn say(message: Str) { Log.line("stockcount: {system.unquoted_line(message)}") }
+
+// An argument has a few private-use characters escaped, and a server's names don't. One that isn't
+// UTF-8 has no other form.
+fn as_typed(argument: Str) -> Text { system.raw_name_bytes(argument).into_text() else argument }
 
 fn read_fleet() -> List<Server> {
   fleet.servers_of(settings.load(() => {
@@ -155,13 +159,9 @@ fn print_count(snapshot: Snapshot, take findings: List<Finding>, selection: Sele
     prove if findings.first() is some(first) { gain_at(snapshot, first.place, first.product) != 0 }
   }
 
-  text = report.render(
-    snapshot.round,
-    snapshot.pieces.size,
-    totals.add_up(snapshot),
-    findings,
-    selection,
-  )
+  sums = totals.add_up(snapshot)
+  name_absent(sums, selection)
+  text = report.render(snapshot.round, snapshot.pieces.size, sums, findings, selection)
   print(text, is_all_well: findings.is_empty())
 }
 
@@ -187,6 +187,11 @@ fn print_changes(snapshot: Snapshot, today: SavedCount, earlier: SavedCount) -> 
 
   rows = changes.between(earlier, today)
   print(report.render_since(today, totals.add_up(snapshot), earlier, rows), rows.is_empty())
+}
+
+// A slip in spelling would otherwise look like a product with no findings.
+fn name_absent(sums: Totals, selection: Selection) {
+  for name in sums.absent(selection) { say("no totals for {show(name)}") }
 }
 
 fn print(text: Str, is_all_well: Bool) -> Exit {
@@ -268,7 +273,7 @@ fn run(options: Options) -> Exit {
     return :no_count
   }
 
-  selection = Selection(options.products)
+  selection = Selection(options.products.map(argument => as_typed(argument)))
   findings = Audit(snapshot).findings()
   if target is none and earlier is none { return print_count(snapshot, findings, selection) }
 

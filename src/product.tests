@@ -1,6 +1,8 @@
 // Runs the real command with `--product`, on a fleet that has lost 7 tea and gained 2 teapots.
+import shlex
 import server/scenarios { CommandResult, read_file, run_command, write_file }
 import ./audit { Place }
+import ./names { show }
 import ./pair { Books, below_heading, rounds_asked, set_books, with_pair }
 import ./saved { SavedCount, Spot }
 
@@ -69,6 +71,43 @@ test "names are sorted, and one that's given twice counts once" with scenarios {
       tea          7  vanished at west
 
       """
+  })
+}
+
+test "a slip in spelling is pointed out, and isn't a finding" with scenarios {
+  with_shop(() => {
+    count = run_command("fleet --product Tea")
+    expect count.exit_code == 0 and count.stderr == "stockcount: no totals for Tea\n"
+    expect below_heading(count) == """
+      Showing only: Tea
+
+      product  held  sold  in transit  total  stocked
+
+      No units appeared or vanished.
+
+      """
+  })
+}
+
+test "each name without totals is said once, whole, and quoted as in the tables" with scenarios {
+  long = "x".repeat(2000)
+  with_shop(() => {
+    names = [long[..], "tea ", "te", "tea", "", "tea ", "a\nb"]
+    count = run_command("fleet {shlex.join(names.flat_map(name => ["--product", name]))}")
+    absent = [`""`, `"a\nb"`, "te", `"tea "`, long[..]]
+    expect count.stderr == absent.map(name => "stockcount: no totals for {name}\n").join("")
+    expect count.stdout.lines()[1] == `Showing only: "", "a\nb", te, tea, "tea ", ` + long
+    expect count.exit_code == 1
+  })
+}
+
+test "a product can be chosen whatever its name, even if it has only zeros" with scenarios {
+  name = each("", "-x", "--save", "a=b", "a, b", " tea", "茶", "tea\u{200e}", "\u{10feff}")
+  with_pair(() => {
+    set_books(east, (50, 38, 5), :in_transit, [(name, (0, 0, 0))])
+    count = run_command(shlex.join(["fleet", "--product={name}"]))
+    expect count.exit_code == 0 and count.stderr == ""
+    expect count.stdout.lines()[4].starts_with("{show(name)}  ")
   })
 }
 

@@ -70,6 +70,16 @@ pub fn Totals.total(self, product: Str) -> i128 {
   @held.units(product) + @sold.units(product) + @in_transit.units(product)
 }
 
+// Lists the names that were asked for and that no server has a figure for, in order.
+pub fn Totals.absent(self, selection: Selection) -> List<Text> {
+  selection.sorted_names().filter(name => {
+    not (@held.sums.has(name)
+      or @sold.sums.has(name)
+      or @in_transit.sums.has(name)
+      or @stocked.sums.has(name))
+  })
+}
+
 // Lists every selected product that's held, sold, in transit or stocked, in order.
 pub fn Totals.products(self, selection: Selection) -> List<Text> {
   claim every product: Text {

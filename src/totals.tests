@@ -19,6 +19,7 @@ test "a product that's only in one column is still listed" {
   }))
 
   expect totals.products(Selection([])) == ["a", "b", "c", "d", "mug", "tea"]
+  expect totals.absent(Selection(["f", "a", "b", "c", "d", "e"])) == ["e", "f"]
 }
 
 test "the largest counts add up exactly" {
