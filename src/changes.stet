@@ -2,6 +2,7 @@
 import /share/protocol { Counts }
 import ./audit { Place, server_gain }
 import ./saved { Figures, SavedCount, Spot }
+import ./selection { Selection }
 import ./snapshot { Snapshot }
 import ./tally { units_in }
 
@@ -58,6 +59,28 @@ pub spec fn is_unchanged(before: SavedCount, today: SavedCount) -> Bool {
   every measure: Measure {
     every product: Text { change_in(before, today, measure, product) == 0 }
   }
+}
+
+// The same, of just the products that are shown, or of just those that aren't.
+pub spec fn is_unchanged_where(
+  before: SavedCount,
+  today: SavedCount,
+  selection: Selection,
+  is_shown: Bool,
+) -> Bool {
+  every measure: Measure {
+    every product: Text {
+      selection.shows(product) != is_shown or change_in(before, today, measure, product) == 0
+    }
+  }
+}
+
+// Whether a product that isn't shown has changed.
+pub fn any_hidden(before: SavedCount, today: SavedCount, selection: Selection) -> Bool {
+  proved require every server, _ in before.servers { today.servers.has(server) }
+
+  if selection.names.is_empty() { return false }
+  between(before, today).any(change => not selection.shows(change.product))
 }
 
 pub fn between(before: SavedCount, today: SavedCount) -> List<Change> {

@@ -1,6 +1,7 @@
 // Compares drawn pairs of counts, and checks the report against a model of the rules.
 import time { Timestamp }
 import ./report
+import ./selection { Selection }
 import ./snapshot { Link }
 import ./tally { Tally }
 import ./totals { Totals }
@@ -86,7 +87,7 @@ fn model(before: [(Product, Fact)], today: [(Product, Fact)]) -> List<Text> {
 // Returns the part of the report that's between the "Since" line and the last.
 fn printed(before: SavedCount, today: SavedCount) -> List<Text> {
   totals = Totals { held: Tally(), sold: Tally(), in_transit: Tally(), stocked: Tally() }
-  text = report.render_since(today, totals, before, between(before, today))
+  text = report.render_since(today, totals, before, between(before, today), Selection([]))
   table = text.split_text("\n\n").get(3) else panic("there's no table")
   table.lines().map(line => line.words().list().join(" "))
 }
@@ -100,6 +101,17 @@ test "the rows are those of the model" (before: Facts, today: Facts) {
   }
 
   expect printed(count_of(before), count_of(today, Name.all.reversed())) == due
+}
+
+test "a change is hidden if the model has a row for a product that isn't shown" (
+  before: Facts,
+  today: Facts,
+) {
+  names: List<Text> = each([], ["mug"], ["tea", "pot"], ["tea", "mug"])
+  hidden =
+    model(before, today).filter(row => not names.is_empty() and not names.has(row.cut(' ').0))
+  expect any_hidden(count_of(before), count_of(today, Name.all), Selection(names))
+    == not hidden.is_empty()
 }
 
 test "each kind of row has its place in the order" {

@@ -6,7 +6,7 @@ import system
 import uuid
 import /share/fleet { Server }
 import ./audit { Audit, Finding, are_findings_of, books_balance, gain_at }
-import ./changes { is_unchanged }
+import ./changes { is_unchanged_where }
 import ./names { show }
 import ./problems
 import ./report
@@ -165,7 +165,12 @@ fn print_count(snapshot: Snapshot, take findings: List<Finding>, selection: Sele
   print(text, is_all_well: findings.is_empty())
 }
 
-fn print_changes(snapshot: Snapshot, today: SavedCount, earlier: SavedCount) -> Exit {
+fn print_changes(
+  snapshot: Snapshot,
+  today: SavedCount,
+  earlier: SavedCount,
+  selection: Selection,
+) -> Exit {
   proved require today.is_of(snapshot)
   proved require every server, _ in earlier.servers { snapshot.pieces.has(server) }
   claim never uses Stdout except [io.write_stdout]
@@ -177,16 +182,27 @@ fn print_changes(snapshot: Snapshot, today: SavedCount, earlier: SavedCount) -> 
         today,
         totals.add_up(snapshot),
         earlier,
-        changes.between(earlier, today),
+        changes.between(earlier, today).filter(change => selection.shows(change.product)),
+        selection,
       ).bytes
   }
 
   claim io.write_stdout called
   claim result.code
-    == if io.write_stdout failed _ { 4 } else if is_unchanged(earlier, today) { 0 } else { 1 }
+    == if io.write_stdout failed _ {
+      4
+    } else if is_unchanged_where(earlier, today, selection, is_shown: true) {
+      0
+    } else {
+      1
+    }
 
-  rows = changes.between(earlier, today)
-  print(report.render_since(today, totals.add_up(snapshot), earlier, rows), rows.is_empty())
+  var rows = changes.between(earlier, today)
+  rows.retain(change => selection.shows(change.product))
+
+  sums = totals.add_up(snapshot)
+  name_absent(sums, selection)
+  print(report.render_since(today, sums, earlier, rows, selection), rows.is_empty())
 }
 
 // A slip in spelling would otherwise look like a product with no findings.
@@ -201,6 +217,11 @@ fn print(text: Str, is_all_well: Bool) -> Exit {
   }
 
   if is_all_well { :balanced } else { :unbalanced }
+}
+
+fn not_saved(file: SaveFile, reason: Str) -> Exit {
+  say("the count couldn't be saved in {show(file.path.display())}: {reason}")
+  :output_lost
 }
 
 fn run(options: Options) -> Exit {
@@ -218,17 +239,17 @@ fn run(options: Options) -> Exit {
   }
 
   // Nor does a saved count stand in for one.
-  claim before print_changes(snapshot, _, _) {
+  claim before print_changes(snapshot, _, _, _) {
     any read_fleet() returned servers {
       every server in servers { snapshot.pieces.has(server.name) }
     }
   }
 
-  claim before print_changes(snapshot, _, _) {
+  claim before print_changes(snapshot, _, _, _) {
     last take_snapshot returned some(taken) and identical(taken.snapshot, snapshot)
   }
 
-  claim before print_changes(_, _, earlier) {
+  claim before print_changes(_, _, earlier, _) {
     last read_earlier returned count and identical(count, earlier)
   }
 
@@ -236,7 +257,7 @@ fn run(options: Options) -> Exit {
     result.code == 2 and take_snapshot never called and io.write_stdout never called
   } else if take_snapshot returned none {
     result.code == 3 and io.write_stdout never called
-  } else if SaveFile.replace failed _ {
+  } else if SaveFile.replace failed _ or io.is_same_file failed _ or io.is_same_file returned true {
     result.code == 4
   } else if options.since is none {
     print_count returned result
@@ -279,16 +300,25 @@ fn run(options: Options) -> Exit {
 
   today = SavedCount(snapshot, findings, began)
   exit = match earlier {
-    some(count) => print_changes(snapshot, today, count)
+    some(count) => print_changes(snapshot, today, count, selection)
     none => print_count(snapshot, findings, selection)
   }
 
   // The file only moves on once all that it would move past has been reported.
   if exit is not :output_lost and target is some(file) {
-    file.replace(today) catch e {
-      say("the count couldn't be saved in {show(file.path.display())}: {e.reason}")
-      return :output_lost
+    if options.since is some(since)
+        and earlier is some(count)
+        and changes.any_hidden(count, today, selection) {
+      is_one_file = io.is_same_file(since.path(), file.path) catch e {
+        return not_saved(file, "{e.reason}")
+      }
+
+      if is_one_file {
+        return not_saved(file, "a product that isn't shown has changed, so check without --product")
+      }
     }
+
+    file.replace(today) catch e { return not_saved(file, "{e.reason}") }
   }
 
   exit

@@ -58,7 +58,7 @@ fn report_since(round: Str, change: Change) -> Text {
   taken = Timestamp.from_nanos(0)
   count = SavedCount { round, taken, servers: Map(), in_transit: Map(), gains: Map() }
   totals = Totals { held: Tally(), sold: Tally(), in_transit: Tally(), stocked: Tally() }
-  report.render_since(SavedCount { ..count, round: "r" }, totals, count, [change])
+  report.render_since(SavedCount { ..count, round: "r" }, totals, count, [change], Selection([]))
 }
 
 test "a name can be read back from wherever it's printed" (glyphs: Glyphs) {

@@ -1,9 +1,12 @@
 // Runs the real command with `--product`, on a fleet that has lost 7 tea and gained 2 teapots.
+import file_details
 import shlex
-import server/scenarios { CommandResult, read_file, run_command, write_file }
+import tasks
+import server/scenarios { CommandResult, main_host, read_file, run_command, write_file }
 import ./audit { Place }
 import ./names { show }
 import ./pair { Books, below_heading, rounds_asked, set_books, with_pair }
+import ./samples
 import ./saved { SavedCount, Spot }
 
 const east: Books = (100, 77, 20)
@@ -164,5 +167,154 @@ test "a forgotten name, or a file that can't be saved to, is refused" with scena
     refusal = run_command("fleet --rounds 1 --timeout 1s {options}")
     expect refusal.exit_code == 2 and refusal.stdout == "" and rounds_asked().is_empty()
     expect refusal.stderr.contains(problem)
+  })
+}
+
+fn with_saved_shop(scene: fn()) {
+  with_shop(() => {
+    expect run_command("fleet --product mug --save count.json").exit_code == 0
+    scene()
+  })
+}
+
+const tea_lost = "product  units  what happened\ntea          2  vanished at west"
+const mugs_fell = "product  units  what happened\nmug          5  fewer stocked at west"
+const nothing = "Nothing appeared, vanished or fell."
+
+fn expect_changes(count: CommandResult, table: Str, findings: Int) {
+  expect count.stdout.cut_text("Z:\n\n").1 == "{table}\n\nFindings in all: {findings}\n"
+}
+
+test "changes, their exit code and the findings in all are the chosen products'" with scenarios {
+  (product, table, findings, exit_code) =
+    each(("tea", tea_lost, 1, 1), ("mug", mugs_fell, 0, 1), ("teapot-large", nothing, 1, 0))
+  with_saved_shop(() => {
+    set_west(tea: (50, 36, 5), mug: (35, 25, 10))
+    count = run_command("fleet --since count.json --product {product}")
+    expect count.exit_code == exit_code and count.stderr == ""
+    expect_changes(count, table, findings)
+
+    // The rest of the heading, and the totals, are those of a plain count.
+    expect below_heading(count).split_text("\n\n").list()[..2]
+      == below_heading(run_command("fleet --product {product}")).split_text("\n\n").list()[..2]
+  })
+}
+
+test "a product that's gone has no totals, and still has its changes" with scenarios {
+  with_saved_shop(() => {
+    set_books(east, (50, 38, 5), :in_transit, [("mug", (40, 30, 10))])
+    count = run_command("fleet --since count.json --product teapot-large")
+    expect count.exit_code == 1 and count.stderr == "stockcount: no totals for teapot-large\n"
+    expect_changes(
+      count,
+      """
+        product       units  what happened
+        teapot-large      2  vanished at west
+        teapot-large      9  fewer stocked at west
+        """,
+      findings: 0,
+    )
+  })
+}
+
+test "a saved count is checked whole, and stands in for nobody, whatever is chosen" with scenarios {
+  with_pair(() => {
+    finding = `{"product":"tea","at":"west","units":-7}`
+    write_file("count.json", samples.saved_sample)
+    write_file("twice.json", samples.saved_sample.replace(finding, "{finding},{finding}"))
+    write_file("down", `{"east": "127.0.0.1:1", "west": "127.0.0.1:2"}`)
+    write_file("smaller", `{"east": "127.0.0.1:1"}`)
+    for (options, exit_code, problem) in [
+      ("down --since count.json", 3, "west is missing"),
+      ("smaller --since count.json", 2, "count.json has west"),
+      ("down --since twice.json", 2, "twice.json isn't a saved count"),
+    ] {
+      count = run_command("{options} --rounds 1 --timeout 1s --product mug")
+      expect count.exit_code == exit_code and count.stdout == "" and count.stderr.contains(problem)
+    }
+  })
+}
+
+const both = "fleet --since count.json --save count.json"
+
+test "one file doesn't move past a change that wasn't shown, under any of its names"
+    with scenarios {
+  (since, save) = each(
+    ("count.json", "count.json"),
+    ("./count.json", "count.json"),
+    ("link.json", "count.json"),
+    ("count.json", "link.json"),
+  )
+
+  (product, table, findings) = each(("tea", tea_lost, 1), ("mug", mugs_fell, 0))
+  with_saved_shop(() => {
+    main_host().run_function(() => {
+      file_details.make_symlink("count.json", "link.json") catch e { panic("{e}") }
+    })
+
+    before = read_file("count.json")
+    set_west(tea: (50, 36, 5), mug: (35, 25, 10))
+    count = run_command("fleet --since {since} --save {save} --product {product}")
+    expect count.exit_code == 4 and read_file("count.json") == before
+    expect_changes(count, table, findings)
+    expect count.stderr
+      == "stockcount: the count couldn't be saved in {save}: "
+        + "a product that isn't shown has changed, so check without --product\n"
+
+    full = run_command(both)
+    expect full.exit_code == 1
+    expect_changes(full, "{mugs_fell}\ntea          2  vanished at west", findings: 2)
+  })
+}
+
+// The teapots' old finding and the sale of mugs aren't changes.
+test "one file moves when all its changes were shown" with scenarios {
+  with_saved_shop(() => {
+    set_west(tea: (50, 36, 5), mug: (40, 20, 20))
+    count = run_command("{both} --product tea")
+    expect count.exit_code == 1 and count.stderr == ""
+    expect_changes(count, tea_lost, findings: 1)
+    expect saved_in("count.json").servers["west"].sold["mug"] == 20
+    expect_changes(run_command(both), nothing, findings: 2)
+  })
+}
+
+test "another file is saved, though a product that isn't shown has changed" with scenarios {
+  has_copy = each(false, true)
+  with_saved_shop(() => {
+    before = read_file("count.json") else ""
+    if has_copy { write_file("next.json", before) }
+    set_west(tea: (50, 36, 5))
+    count = run_command("fleet --since count.json --save next.json --product mug")
+    expect count.exit_code == 0 and count.stderr == "" and read_file("count.json") == before
+    expect saved_in("next.json").servers["west"].held["tea"] == 36
+  })
+}
+
+test "checks of different products at the same time lose no change between them" with scenarios {
+  with_saved_shop(() => {
+    set_west(tea: (50, 36, 5))
+    (mug, tea, full) = simulate([], () => {
+      tasks.all(
+        () => run_command("{both} --product mug"),
+        () => run_command("{both} --product tea"),
+        () => run_command(both),
+      )
+    })
+
+    expect [mug, tea, full].count(count => count.stdout.contains(tea_lost)) == 1
+    expect [tea.exit_code, full.exit_code].sorted() == [0, 1]
+    expect mug.exit_code
+      == if mug.stdout.contains("Since round {rounds_asked()[0]}") { 4 } else { 0 }
+  })
+}
+
+test "no fault moves the file past a change that wasn't shown" with scenarios {
+  set_time_limit(120s)
+  with_saved_shop(() => {
+    before = read_file("count.json")
+    set_west(tea: (50, 36, 5))
+    count = simulate(() => run_command("{both} --product mug --rounds 1 --timeout 1s"))
+    expect count.exit_code is not 0 | 1 and read_file("count.json") == before
   })
 }

@@ -29,22 +29,24 @@ pub fn render(
   "{top}\n\n{totals_table(totals, selection)}\n{findings_table(findings)}"
 }
 
-// The changes since an earlier count take the place of today's findings.
+// The changes since an earlier count take the place of today's findings. `rows` are those of the
+// selected products.
 pub fn render_since(
   today: SavedCount,
   totals: Totals,
   earlier: SavedCount,
   rows: [Change],
+  selection: Selection,
 ) -> Text {
   // The report has the two whole tables.
   claim result.ends_with(
-    "\n\n{totals_table(totals, Selection([]))}\n{since_line(earlier)}\n\n{changes_table(rows)}\n{last_line(today)}\n"
+    "\n\n{totals_table(totals, selection)}\n{since_line(earlier)}\n\n{changes_table(rows)}\n{last_line(today, selection)}\n"
   )
 
-  top = heading(today.round, today.servers.size, Selection([]))
+  top = heading(today.round, today.servers.size, selection)
   since = since_line(earlier)
-  last = last_line(today)
-  "{top}\n\n{totals_table(totals, Selection([]))}\n{since}\n\n{changes_table(rows)}\n{last}\n"
+  last = last_line(today, selection)
+  "{top}\n\n{totals_table(totals, selection)}\n{since}\n\n{changes_table(rows)}\n{last}\n"
 }
 
 fn heading(round: Str, server_count: Int, selection: Selection) -> Text {
@@ -57,7 +59,9 @@ fn since_line(earlier: SavedCount) -> Text {
   "Since round {show(earlier.round)}, taken {earlier.taken}:"
 }
 
-fn last_line(today: SavedCount) -> Text { "Findings in all: {today.gains.size}" }
+fn last_line(today: SavedCount, selection: Selection) -> Text {
+  "Findings in all: {today.gains.count((spot, _) => selection.shows(spot.product))}"
+}
 
 fn totals_table(totals: Totals, selection: Selection) -> Text {
   claim any unicode.format_table(rows, _) returned table {
