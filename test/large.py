@@ -51,12 +51,12 @@ def serve(listener, text):
             connection.sendall(text.replace(b"ROUND", request["round"].encode()))
 
 
-def count(*options):
+def count(*options, exit_code=1):
     began = time.monotonic()
     command = [os.environ["PROGRAM"], "fleet.json", "--rounds", "1", *options]
     run = subprocess.run(command, capture_output=True, text=True, timeout=300)
-    print(f"counted in {time.monotonic() - began:.1f} s", *options)
-    assert run.returncode == 1, run.stderr
+    print(f"counted in {time.monotonic() - began:.1f} s", *options[:6])
+    assert run.returncode == exit_code, run.stderr
     return run.stdout.split("\n\n")
 
 
@@ -83,6 +83,13 @@ assert [line.split() for line in findings.splitlines()[1:]] == [expected.split()
 
 assert count("--save", "count.json")[1:] == [totals, findings]
 
+# All but the one product that has a finding.
+others = [f"--product={product}" for product in reversed(products[1:])]
+heading, their_totals, none = count(*others, exit_code=0)
+assert heading.splitlines()[1] == "Showing only: " + ", ".join(products[1:])
+assert their_totals.splitlines()[1:] == totals.splitlines()[2:]
+assert none == "No units appeared or vanished.\n"
+
 # Every server's figures have fallen since, and it has lost a unit, of every product.
 with open("count.json") as file:
     saved = json.load(file)
@@ -92,7 +99,10 @@ for name, figures in saved["servers"].items():
 with open("count.json", "w") as file:
     json.dump(saved, file)
 
-_, same_totals, _, changes, last = count("--since", "count.json", "--save", "count.json")
+# The first check mustn't move the file, so the second still has every row.
+both = ["--since", "count.json", "--save", "count.json"]
+*_, its_changes, its_last = count(*both, "--product", products[-1], exit_code=4)
+_, same_totals, _, changes, last = count(*both)
 assert (same_totals, last) == (totals, "Findings in all: 1\n")
 rows = [f"1 vanished at {name}" for name in sorted(names)]
 for name in sorted(names):
@@ -100,3 +110,6 @@ for name in sorted(names):
 due = (f"{product} {row}" for product in products for row in rows)
 for line, expected in zip(changes.splitlines()[1:], due, strict=True):
     assert line.split() == expected.split(), line
+
+assert its_changes.splitlines()[1:] == changes.splitlines()[-len(rows):]
+assert its_last == "Findings in all: 0\n"

@@ -64,6 +64,12 @@ for lost in ["> /dev/full", ">&-", "1< fleet.json"]:
     expect(4, f"{both} {lost}")
     assert saved() == first, lost
 
+os.symlink("count.json", "link.json")
+for since in ["count.json", "link.json", os.path.abspath("count.json"), "/dev/stdin < count.json"]:
+    out, err = expect(4, f"--product mug --save count.json --since {since}")
+    assert "Nothing appeared" in out and "isn't shown has changed" in err, (out, err)
+    assert saved() == first, since
+
 runs = [start(both) for _ in range(8)]
 reports = [run.communicate(timeout=30)[0] for run in runs]
 assert sorted(run.returncode for run in runs) == [0] * 7 + [1], reports
