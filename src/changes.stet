@@ -78,6 +78,7 @@ pub spec fn is_unchanged_where(
 // Whether a product that isn't shown has changed.
 pub fn any_hidden(before: SavedCount, today: SavedCount, selection: Selection) -> Bool {
   proved require every server, _ in before.servers { today.servers.has(server) }
+  claim result == not is_unchanged_where(before, today, selection, is_shown: false)
 
   if selection.names.is_empty() { return false }
   between(before, today).any(change => not selection.shows(change.product))

@@ -44,6 +44,10 @@ table Exit    | code: u8 {
 // Servers' words end up in messages, so control characters are escaped.
 fn say(message: Str) { Log.line("stockcount: {system.unquoted_line(message)}") }
 
+fn selection_of(options: Options) -> Selection {
+  Selection(options.products.map(argument => as_typed(argument)))
+}
+
 // An argument has a few private-use characters escaped, and a server's names don't. One that isn't
 // UTF-8 has no other form.
 fn as_typed(argument: Str) -> Text { system.raw_name_bytes(argument).into_text() else argument }
@@ -200,6 +204,13 @@ fn print_changes(
   var rows = changes.between(earlier, today)
   rows.retain(change => selection.shows(change.product))
 
+  // Any one row shows that there's a change.
+  prove rows.is_empty() == is_unchanged_where(earlier, today, selection, is_shown: true) by {
+    prove if rows.first() is some(first) {
+      changes.change_in(earlier, today, first.measure, first.product) != 0
+    }
+  }
+
   sums = totals.add_up(snapshot)
   name_absent(sums, selection)
   print(report.render_since(today, sums, earlier, rows, selection), rows.is_empty())
@@ -253,6 +264,10 @@ fn run(options: Options) -> Exit {
     last read_earlier returned count and identical(count, earlier)
   }
 
+  // Either report is about the products that were asked for.
+  claim before print_count(_, _, selection) { identical(selection, selection_of(options)) }
+  claim before print_changes(_, _, _, selection) { identical(selection, selection_of(options)) }
+
   claim if read_fleet failed _ or open_to_save failed _ or read_earlier failed _ {
     result.code == 2 and take_snapshot never called and io.write_stdout never called
   } else if take_snapshot returned none {
@@ -270,6 +285,21 @@ fn run(options: Options) -> Exit {
     io.write_stdout returned _
       and last take_snapshot returned some(taken)
       and count.is_of(taken.snapshot)
+  }
+
+  // The file that was compared with never moves past a change in a product that wasn't shown.
+  claim before SaveFile.replace(_, count) {
+    every print_changes(_, _, earlier, selection) returned _ {
+      is_unchanged_where(earlier, count, selection, is_shown: false)
+        or io.is_same_file returned false
+    }
+  }
+
+  // Only such a change can hold it back.
+  claim before io.is_same_file(_, _) {
+    any print_changes(_, today, earlier, selection) returned _ {
+      not is_unchanged_where(earlier, today, selection, is_shown: false)
+    }
   }
 
   claim if options.save is not none and result.code <= 1 { SaveFile.replace returned _ }
@@ -294,7 +324,7 @@ fn run(options: Options) -> Exit {
     return :no_count
   }
 
-  selection = Selection(options.products.map(argument => as_typed(argument)))
+  selection = selection_of(options)
   findings = Audit(snapshot).findings()
   if target is none and earlier is none { return print_count(snapshot, findings, selection) }
 

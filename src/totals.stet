@@ -72,6 +72,10 @@ pub fn Totals.total(self, product: Str) -> i128 {
 
 // Lists the names that were asked for and that no server has a figure for, in order.
 pub fn Totals.absent(self, selection: Selection) -> List<Text> {
+  claim every name: Text {
+    result.count_of(name) == Int(selection.names.has(name) and not @has(name))
+  }
+
   selection.sorted_names().filter(name => {
     not (@held.sums.has(name)
       or @sold.sums.has(name)
