@@ -63,3 +63,48 @@ README.md or NOTES.md admits each of these, so they aren't bugs. I saw each one.
 - A ring of 2,000 servers, 300 all linked, and 2 million transfers of 500,000 products: under 2 s each.
 
 Not tried: file permissions, as I ran as root, and real power cuts.
+
+## 2027-01-09, of 63147d5
+
+A second look at the same code, where the review above didn't go. I found no new bug. Its two bugs and
+four questions are still open.
+
+### For the owner to decide
+I saw each of these. None breaks a rule in SPEC.md, README.md or NOTES.md.
+- **What should the other servers do with their links to a retired one?** README.md says to begin again
+  with `--save` alone, but that isn't enough. East stocked 100 tea and passed 30 to north, which sold them
+  and was retired. While east lists the link, north is missing and no count is taken (exit code 3). Once
+  east drops it, a plain count says `tea  30  vanished at east`, though nothing was lost. A stand-in
+  won't start with the smaller fleet file.
+- **Should `null` count as an empty list or map?** Go writes one that way unless it's told not to. A server
+  that sends `"transfers":null` for a quiet link, or `"sold":null`, is called missing. The message has
+  advice for a Stet programmer, which a user can't follow: "give the field an empty default".
+- **Should README.md say that nothing is read after a server's last log?** West had one incoming link,
+  and split its log over two lines, with 3 tea in the second. That's against the protocol, but the round
+  was accepted, with `tea  3  vanished on the way from east to west`.
+- **Should a stand-in forget the rounds that it missed?** It joins them all when it comes back. With 20,000
+  products and 1,000 missed rounds, which is 200 checks, it went from 23 MB to 2.8 GB. The next count
+  was right.
+- **More on piping the regular check:** a large report is no protection. With 20,000 products (980 KB),
+  `| (sleep 1; head -1)` showed one line, and the file still moved.
+
+### What I tried, and found right
+- File permissions, with root's power to override them dropped: a saved count that's read-only or
+  unreadable, and folders that can't be written, listed or entered. The file keeps its mode.
+- 600 real checks with `kill -9` at a random moment. The file was always whole, and never moved without a
+  whole report. The next save cleared away what a kill had left.
+- A report to a terminal or a socket that's read late, closed or interrupted. Closed standard input and error.
+- Saving through a linked folder and a dangling link, `--since` on a hard link, a fleet file from a pipe,
+  IPv6, and 2,000 servers at `localhost`.
+- Saved counts and single replies of over 1 GiB, 300 servers with 20,000 products, and 4.5 million
+  findings: 15 s at most, and up to 10 GB. No server was blamed when the command had one core and
+  `--timeout 1s`, or was itself suspended past its timeout.
+- 8,000 missing servers, all named to a slow reader. A reset just after a whole piece. Numbers that are
+  nearly whole, and one name given twice with different escapes.
+- Stand-ins: one alone, 40 all linked, and one put back from a backup. Its rounds were rejected until its
+  transfer numbers caught up, and then the difference was reported on its links.
+- Two admitted gaps, which act as described. A transfer number that's used again gives false findings on its
+  link. One name of 100 KB among 20,000 makes a report of 2 GB.
+
+Not tried: real power cuts, network file systems, files of other users, and a healthy server whose name
+needs a slow name server.
