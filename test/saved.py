@@ -11,14 +11,19 @@ import time
 ODD = 'tea \u200e"\\\0\U0001f375'
 MOST = 2**63 - 1
 books = {"stocked": {"tea": 50, ODD: 0}, "held": {"tea": 38, ODD: MOST}, "sold": {"tea": 5, ODD: MOST}}
+recorded, may_answer = threading.Event(), threading.Event()
+may_answer.set()
 
 
 class West(socketserver.StreamRequestHandler):
     def handle(self):
         request = json.loads(self.rfile.readline())
         state = {"type": "state", "round": request["round"], "server": "west", "sent": {}, "received": {}}
+        line = json.dumps(state | books).encode() + b"\n"
+        recorded.set()
         time.sleep(0.1)  # So that runs overlap.
-        self.wfile.write(json.dumps(state | books).encode() + b"\n")
+        may_answer.wait(30)
+        self.wfile.write(line)
 
 
 server = socketserver.ThreadingTCPServer(("127.0.0.1", 0), West)
@@ -27,14 +32,16 @@ with open("fleet.json", "w") as file:
     json.dump({"west": f"127.0.0.1:{server.server_address[1]}"}, file)
 
 
-def start(options):
+def start(options, stdin=subprocess.PIPE):
     command = f'exec "$PROGRAM" {options} fleet.json'
-    return subprocess.Popen(command, shell=True, stdout=subprocess.PIPE, stderr=subprocess.PIPE, text=True)
+    return subprocess.Popen(
+        command, shell=True, stdin=stdin, stdout=subprocess.PIPE, stderr=subprocess.PIPE, text=True
+    )
 
 
-def expect(code, options):
+def expect(code, options, piped=""):
     run = start(options)
-    out, err = run.communicate(timeout=30)
+    out, err = run.communicate(piped, timeout=30)
     assert run.returncode == code, (options, run.returncode, out, err)
     return out, err
 
@@ -70,11 +77,28 @@ for since in ["count.json", "link.json", os.path.abspath("count.json"), "/dev/st
     assert "Nothing appeared" in out and "isn't shown has changed" in err, (out, err)
     assert saved() == first, since
 
+only_mug = "--since /dev/stdin --save count.json --product mug"
+out, _ = expect(4, only_mug, piped=json.dumps(first))
+assert "Showing only: mug" in out and saved() == first, out
+
 runs = [start(both) for _ in range(8)]
 reports = [run.communicate(timeout=30)[0] for run in runs]
 assert sorted(run.returncode for run in runs) == [0] * 7 + [1], reports
 assert sum("2  vanished at west" in report for report in reports) == 1, reports
 assert saved()["findings"][0]["units"] == -9
+
+# Tea is lost after a check has been given its figures, and before the check replaces the file that
+# another run already has open.
+recorded.clear()
+may_answer.clear()
+check = start(both)
+assert recorded.wait(30)
+books["held"]["tea"] -= 7
+with open("count.json") as file:
+    overlapping = start(only_mug, stdin=file)
+may_answer.set()
+assert (check.wait(30), overlapping.wait(30)) == (0, 4)
+assert "7  vanished at west" in expect(1, both)[0]
 
 out, err = expect(4, "--save nowhere/count.json")
 assert out.endswith("appeared at west\n") and "nowhere/count.json" in err, (out, err)

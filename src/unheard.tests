@@ -1,0 +1,88 @@
+// Checks that a count of only some products never moves a saved count past what it didn't show.
+import server/scenarios { read_file, run_command, start_command, wait, write_file }
+import ./lone { make_link, regular_check, remove_link, set_figures, with_west }
+import ./pair { set_delay }
+import ./saved
+
+const loss = "tea          7  vanished at west\n"
+
+fn lose_tea() { set_figures(held: `{"tea":43,"mug":10}`) }
+
+fn saved_text() -> Text { read_file("count.json") else panic("nothing was saved") }
+
+fn expect_loss_is_heard() {
+  check = run_command(regular_check)
+  expect check.exit_code == 1 and check.stdout.contains(loss)
+}
+
+test "a loss isn't passed over when the link that --since names changes" with scenarios {
+  is_pointed_at_copy = each(false, true)
+  with_west(() => {
+    before = saved_text()
+    write_file("copy.json", before)
+    make_link("count.json", "latest.json")
+    lose_tea()
+    set_delay(1s)
+    count = start_command("fleet --since latest.json --save count.json --product mug")
+    wait(300ms)
+    remove_link("latest.json")
+    if is_pointed_at_copy { make_link("copy.json", "latest.json") }
+
+    expect count.wait_for_exit(5s) == 4 and count.stdout().contains("Showing only: mug\n")
+    expect saved_text() == before
+    expect_loss_is_heard()
+  })
+}
+
+test "a loss isn't passed over without --since" with scenarios {
+  with_west(() => {
+    before = saved_text()
+    lose_tea()
+    count = run_command("fleet --save count.json --product mug")
+    expect count.exit_code == 4 and count.stdout.contains("Showing only: mug\n")
+    expect count.stderr.contains("a product that isn't shown has changed")
+    expect saved_text() == before
+    expect_loss_is_heard()
+  })
+}
+
+test "a loss doesn't stop a save that shows it, or that makes a new file" with scenarios {
+  (options, file, exit_code) = each(
+    ("--product tea", "count.json", 1),
+    ("--since count.json --product mug", "new.json", 0),
+    ("", "count.json", 1),
+  )
+  with_west(() => {
+    lose_tea()
+    count = run_command("fleet --save {file} {options}")
+    expect count.exit_code == exit_code and count.stderr == ""
+    expect saved.decode(read_file(file) else "").servers["west"].held["tea"] == 43
+  })
+}
+
+test "a sale of a product that isn't shown doesn't stop a save" with scenarios {
+  with_west(() => {
+    set_figures(held: `{"tea":46,"mug":10}`, sold: `{"tea":4}`)
+    expect run_command("fleet --save count.json --product mug").exit_code == 0
+    expect saved.decode(saved_text()).servers["west"].sold["tea"] == 4
+  })
+}
+
+test "a saved server that today's count lacks is named, and stops only a save with --product"
+    with scenarios {
+  with_west(() => {
+    empty = `{"stocked":{},"held":{},"sold":{}}`
+    before = saved_text().replace(`"west":`, "\"north\":{empty},\"south \":{empty},\"west\":")
+    write_file("count.json", before)
+    set_figures(held: `{"tea":46,"mug":10}`, sold: `{"tea":4}`)
+    count = run_command("fleet --save count.json --product mug")
+    expect count.exit_code == 4 and count.stdout.contains("Showing only: mug\n")
+    expect count.stderr
+      == "stockcount: the count couldn't be saved in count.json: "
+        + "it has north, \"south \", which today's count lacks, so save without --product\n"
+    expect saved_text() == before
+
+    expect run_command("fleet --save count.json").exit_code == 0
+    expect saved.decode(saved_text()).servers.keys() == ["west"]
+  })
+}
