@@ -75,6 +75,14 @@ pub spec fn is_unchanged_where(
   }
 }
 
+// A report of only some products leaves out nothing that a check against `before` would bring up.
+pub spec fn hides_nothing(before: SavedCount, today: SavedCount, selection: Selection) -> Bool {
+  selection.names.is_empty() or (
+    every server, _ in before.servers { today.servers.has(server) }
+      and is_unchanged_where(before, today, selection, is_shown: false)
+  )
+}
+
 // Whether a product that isn't shown has changed.
 pub fn any_hidden(before: SavedCount, today: SavedCount, selection: Selection) -> Bool {
   proved require every server, _ in before.servers { today.servers.has(server) }

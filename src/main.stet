@@ -6,7 +6,7 @@ import system
 import uuid
 import /share/fleet { Server }
 import ./audit { Audit, Finding, are_findings_of, books_balance, gain_at }
-import ./changes { is_unchanged_where }
+import ./changes { hides_nothing, is_unchanged_where }
 import ./names { show }
 import ./problems
 import ./report
@@ -285,6 +285,11 @@ fn run(options: Options) -> Exit {
     io.write_stdout returned _
       and last take_snapshot returned some(taken)
       and count.is_of(taken.snapshot)
+  }
+
+  // The count that's replaced never has a change or a server that the report couldn't show.
+  claim before SaveFile.replace(file, today) {
+    if file.count is some(replaced) { hides_nothing(replaced, today, selection_of(options)) }
   }
 
   // The file that was compared with never moves past a change in a product that wasn't shown.

@@ -4,7 +4,12 @@ import io
 import ./saved { NotACount, SavedCount }
 
 // Only `open` makes one, so a file that isn't a saved count is never replaced.
-pub type SaveFile { pub readonly path: Path, seen: file_changes.Snapshot, turn: Turn }
+pub type SaveFile {
+  pub readonly path: Path,
+  pub readonly count: SavedCount?,  // What a save would replace.
+  seen: file_changes.Snapshot,
+  turn: Turn,
+}
 
 // Other runs wait until a held file is dropped. One that can't be locked, as when it's read-only,
 // doesn't stop the count, but is never replaced.
@@ -14,18 +19,23 @@ type Turn = no_file | held(io.File) | refused(io.Error)
 // same saved count, and one would report a change that the file had already moved past.
 pub fn open(path: Path) -> SaveFile fails io.Error | NotACount {
   // What may be replaced has been read as a saved count.
-  claim if succeeds and result.seen.bytes is some(bytes) { saved.decode(bytes) returned _ }
+  claim if succeeds and result.seen.bytes is some(bytes) {
+    result.count is some(count) and any saved.decode(source) returned decoded {
+      source == bytes and identical(decoded, count)
+    }
+  }
 
-  stat = io.stat(path)
-    else return SaveFile { path, seen: file_changes.Snapshot { bytes: none }, turn: :no_file }
+  stat = io.stat(path) else {
+    return SaveFile { path, count: none, seen: file_changes.Snapshot { bytes: none }, turn: :no_file }
+  }
 
   // Reading a pipe or a terminal could wait for ever.
   if stat.kind is not :file { fail NotACount { reason: "it isn't a regular file" } }
 
   turn = Turn.held(lock(path)) catch e { Turn.refused(e) }
   seen = file_changes.snapshot(path)
-  if seen.bytes is some(bytes) { _ = saved.decode(bytes) }
-  SaveFile { path, seen, turn }
+  count = if seen.bytes is some(bytes) { some(saved.decode(bytes)) } else { none }
+  SaveFile { path, count, seen, turn }
 }
 
 // The run that we waited for may have put a new file at this name, with a lock of its own.

@@ -86,3 +86,43 @@ test "a saved server that today's count lacks is named, and stops only a save wi
     expect saved.decode(saved_text()).servers.keys() == ["west"]
   })
 }
+
+type Figure = Int where 0 <= it <= 2
+type Books = (Figure, Figure, Figure)  // A product's stocked, held and sold units.
+type Product = tea | mug
+type Since = nothing | same_file | newer_file
+
+fn set_books(tea: Books, mug: Books) {
+  set_figures(
+    stocked: "\{\"tea\":{tea.0},\"mug\":{mug.0}}",
+    held: "\{\"tea\":{tea.1},\"mug\":{mug.1}}",
+    sold: "\{\"tea\":{tea.2},\"mug\":{mug.2}}",
+  )
+}
+
+test "a file is left alone exactly when --since on it has a row that --product would hide" (
+  was: (Books, Books),
+  now: (Books, Books),
+  shown: Product,
+  since: Since,
+) with scenarios {
+  with_west(() => {
+    set_books(was.0, was.1)
+    expect run_command("fleet --save count.json").exit_code <= 1
+    before = saved_text()
+
+    set_books(now.0, now.1)
+    full = run_command("fleet --since count.json --save newer.json")
+    rows = (full.stdout.cut_text("what happened\n").1 else "").cut_text("\n\n").0.lines()
+    has_hidden_row = rows.any(row => not row.starts_with(shown.name))
+
+    option = match since {
+      :nothing => ""
+      :same_file => "--since count.json"
+      :newer_file => "--since newer.json"
+    }
+
+    count = run_command("fleet --save count.json --product {shown.name} {option}")
+    expect (count.exit_code == 4) == has_hidden_row and (saved_text() == before) == has_hidden_row
+  })
+}
