@@ -1,11 +1,7 @@
 # Notes
 
 ## Open questions
-- **What should `--product` do when `--since` and `--save` name one file, and a product that isn't shown
-  has changed?** The ticket has the report leave that change out and the file take it in, so nobody would
-  ever hear of it, against rule 9. For now the report is printed, the file is left alone, and the exit
-  code is 4, until a check that shows the change has moved the file. If only shown products have changed,
-  or the files differ, the count is saved.
+None.
 
 ## Rules that must always hold
 1. Every unit is counted once, as held, sold or in transit.
@@ -27,6 +23,8 @@
 12. `--save` never replaces a file that isn't a saved count.
 13. A product that's shown has exactly the figures and rows that it has in the full report.
 14. Choosing products never changes whether a round is accepted, or who is named as missing.
+15. With `--product`, a saved count is never replaced past a change in a product that wasn't shown,
+    or if it has a server that today's count lacks, whatever `--since` names.
 
 ## Other rules
 - A product's total includes its sold units, so it equals what was stocked if nothing went astray.

@@ -77,19 +77,22 @@ pub spec fn is_unchanged_where(
 
 // A report of only some products leaves out nothing that a check against `before` would bring up.
 pub spec fn hides_nothing(before: SavedCount, today: SavedCount, selection: Selection) -> Bool {
-  selection.names.is_empty() or (
-    every server, _ in before.servers { today.servers.has(server) }
-      and is_unchanged_where(before, today, selection, is_shown: false)
-  )
+  selection.names.is_empty()
+    or (every server, _ in before.servers { today.servers.has(server) }
+      and is_unchanged_where(before, today, selection, is_shown: false))
 }
 
-// Whether a product that isn't shown has changed.
-pub fn any_hidden(before: SavedCount, today: SavedCount, selection: Selection) -> Bool {
-  proved require every server, _ in before.servers { today.servers.has(server) }
-  claim result == not is_unchanged_where(before, today, selection, is_shown: false)
+// What a report of only some products would leave out.
+pub type Hidden = servers(List<Text>) | change
 
-  if selection.names.is_empty() { return false }
-  between(before, today).any(change => not selection.shows(change.product))
+pub fn hidden(before: SavedCount, today: SavedCount, selection: Selection) -> Hidden? {
+  claim (result is none) == hides_nothing(before, today, selection)
+
+  if selection.names.is_empty() { return none }
+  gone = before.servers.keys().filter(server => not today.servers.has(server))
+  if not gone.is_empty() { return :servers(gone) }
+  if between(before, today).any(change => not selection.shows(change.product)) { return :change }
+  none
 }
 
 pub fn between(before: SavedCount, today: SavedCount) -> List<Change> {

@@ -108,10 +108,9 @@ test "a change is hidden if the model has a row for a product that isn't shown" 
   today: Facts,
 ) {
   names: List<Text> = each([], ["mug"], ["tea", "pot"], ["tea", "mug"])
-  hidden =
-    model(before, today).filter(row => not names.is_empty() and not names.has(row.cut(' ').0))
-  expect any_hidden(count_of(before), count_of(today, Name.all), Selection(names))
-    == not hidden.is_empty()
+  rows = model(before, today).filter(row => not names.is_empty() and not names.has(row.cut(' ').0))
+  expect hidden(count_of(before), count_of(today, Name.all), Selection(names))
+    == if rows.is_empty() { none } else { some(Hidden.change) }
 }
 
 test "each kind of row has its place in the order" {

@@ -6,7 +6,7 @@ import system
 import uuid
 import /share/fleet { Server }
 import ./audit { Audit, Finding, are_findings_of, books_balance, gain_at }
-import ./changes { hides_nothing, is_unchanged_where }
+import ./changes { Hidden, hides_nothing, is_unchanged_where }
 import ./names { show }
 import ./problems
 import ./report
@@ -70,8 +70,8 @@ fn refuse(refused: Refusal) -> Exit {
   :bad_input
 }
 
-fn open_to_save(file: cli.File) -> SaveFile fails Refusal {
-  save_file.open(file.path()) catch e {
+fn open_to_save(file: cli.File, selection: Selection) -> SaveFile fails Refusal {
+  save_file.open(file.path(), selection) catch e {
     fail match e {
       io.Error(failure) =>
         refusal(file, ["can't be checked before it's replaced: {failure.reason}"])
@@ -152,7 +152,7 @@ fn print_count(snapshot: Snapshot, take findings: List<Finding>, selection: Sele
       ).bytes
   }
 
-  claim io.write_stdout called
+  claim io.write_stdout called and io.write_stdout.calls.size <= 1
   claim result.code
     == if io.write_stdout failed _ { 4 } else if books_balance(snapshot, selection) { 0 } else { 1 }
 
@@ -191,7 +191,7 @@ fn print_changes(
       ).bytes
   }
 
-  claim io.write_stdout called
+  claim io.write_stdout called and io.write_stdout.calls.size <= 1
   claim result.code
     == if io.write_stdout failed _ {
       4
@@ -235,8 +235,17 @@ fn not_saved(file: SaveFile, reason: Str) -> Exit {
   :output_lost
 }
 
+fn describe(hidden: Hidden) -> Text {
+  match hidden {
+    :servers(gone) =>
+      "it has {gone.map(show).join(", ")}, which today's count lacks, so save without --product"
+    :change => "a product that isn't shown has changed, so check without --product"
+  }
+}
+
 fn run(options: Options) -> Exit {
   claim never uses Stdout except [print_count, print_changes]
+  claim io.write_stdout.calls.size <= 1
 
   // No numbers are printed while a server of the fleet file is missing.
   claim before print_count(snapshot, _, _) {
@@ -272,7 +281,7 @@ fn run(options: Options) -> Exit {
     result.code == 2 and take_snapshot never called and io.write_stdout never called
   } else if take_snapshot returned none {
     result.code == 3 and io.write_stdout never called
-  } else if SaveFile.replace failed _ or io.is_same_file failed _ or io.is_same_file returned true {
+  } else if SaveFile.replace failed _ or changes.hidden returned some(_) {
     result.code == 4
   } else if options.since is none {
     print_count returned result
@@ -288,23 +297,19 @@ fn run(options: Options) -> Exit {
   }
 
   // The count that's replaced never has a change or a server that the report couldn't show.
+  claim before save_file.open(_, selection) { identical(selection, selection_of(options)) }
   claim before SaveFile.replace(file, today) {
     if file.count is some(replaced) { hides_nothing(replaced, today, selection_of(options)) }
   }
 
-  // The file that was compared with never moves past a change in a product that wasn't shown.
-  claim before SaveFile.replace(_, count) {
-    every print_changes(_, _, earlier, selection) returned _ {
-      is_unchanged_where(earlier, count, selection, is_shown: false)
-        or io.is_same_file returned false
-    }
-  }
-
-  // Only such a change can hold it back.
-  claim before io.is_same_file(_, _) {
-    any print_changes(_, today, earlier, selection) returned _ {
-      not is_unchanged_where(earlier, today, selection, is_shown: false)
-    }
+  // Only that can hold it back.
+  claim before changes.hidden(replaced, today, selection) {
+    identical(selection, selection_of(options))
+      and any open_to_save returned file {
+        file.count is some(count) and identical(count, replaced)
+      }
+      and last take_snapshot returned some(taken)
+      and today.is_of(taken.snapshot)
   }
 
   claim if options.save is not none and result.code <= 1 { SaveFile.replace returned _ }
@@ -312,9 +317,11 @@ fn run(options: Options) -> Exit {
   // A run has its turn at the file before it reads what it will compare with.
   claim before read_earlier(_, _) { options.save is none or open_to_save returned _ }
 
+  selection = selection_of(options)
+
   // This waits for our turn, so it has to come before `--since` is read. It's also before the fleet
   // file, which the runtime won't read if `--save` names it.
-  target = options.save.map(file => open_to_save(file)) catch e { return refuse(e) }
+  target = options.save.map(file => open_to_save(file, selection)) catch e { return refuse(e) }
 
   servers = read_fleet() catch e {
     say("{e}")
@@ -329,28 +336,19 @@ fn run(options: Options) -> Exit {
     return :no_count
   }
 
-  selection = selection_of(options)
   findings = Audit(snapshot).findings()
   if target is none and earlier is none { return print_count(snapshot, findings, selection) }
 
   today = SavedCount(snapshot, findings, began)
-  exit = match earlier {
+  exit = match take earlier {
     some(count) => print_changes(snapshot, today, count, selection)
     none => print_count(snapshot, findings, selection)
   }
 
   // The file only moves on once all that it would move past has been reported.
   if exit is not :output_lost and target is some(file) {
-    if options.since is some(since)
-        and earlier is some(count)
-        and changes.any_hidden(count, today, selection) {
-      is_one_file = io.is_same_file(since.path(), file.path) catch e {
-        return not_saved(file, "{e.reason}")
-      }
-
-      if is_one_file {
-        return not_saved(file, "a product that isn't shown has changed, so check without --product")
-      }
+    if file.count is some(replaced) and changes.hidden(replaced, today, selection) is some(hidden) {
+      return not_saved(file, describe(hidden))
     }
 
     file.replace(today) catch e { return not_saved(file, "{e.reason}") }

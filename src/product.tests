@@ -279,15 +279,20 @@ test "one file moves when all its changes were shown" with scenarios {
   })
 }
 
-test "another file is saved, though a product that isn't shown has changed" with scenarios {
+test "another file is only saved past a change that wasn't shown if it's new" with scenarios {
   has_copy = each(false, true)
   with_saved_shop(() => {
     before = read_file("count.json") else ""
     if has_copy { write_file("next.json", before) }
     set_west(tea: (50, 36, 5))
     count = run_command("fleet --since count.json --save next.json --product mug")
-    expect count.exit_code == 0 and count.stderr == "" and read_file("count.json") == before
-    expect saved_in("next.json").servers["west"].held["tea"] == 36
+    expect read_file("count.json") == before
+    if has_copy {
+      expect count.exit_code == 4 and read_file("next.json") == before
+    } else {
+      expect count.exit_code == 0 and count.stderr == ""
+      expect saved_in("next.json").servers["west"].held["tea"] == 36
+    }
   })
 }
 

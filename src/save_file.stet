@@ -2,11 +2,12 @@
 import file_changes
 import io
 import ./saved { NotACount, SavedCount }
+import ./selection { Selection }
 
 // Only `open` makes one, so a file that isn't a saved count is never replaced.
 pub type SaveFile {
   pub readonly path: Path,
-  pub readonly count: SavedCount?,  // What a save would replace.
+  pub readonly count: SavedCount?,  // What a save would replace, if only some products are shown.
   seen: file_changes.Snapshot,
   turn: Turn,
 }
@@ -17,16 +18,20 @@ type Turn = no_file | held(io.File) | refused(io.Error)
 
 // Waits for any other run that's saving to this file. Otherwise two runs could compare with the
 // same saved count, and one would report a change that the file had already moved past.
-pub fn open(path: Path) -> SaveFile fails io.Error | NotACount {
+pub fn open(path: Path, selection: Selection) -> SaveFile fails io.Error | NotACount {
   // What may be replaced has been read as a saved count.
-  claim if succeeds and result.seen.bytes is some(bytes) {
+  claim if succeeds and result.seen.bytes is some(bytes) { saved.decode(bytes) returned _ }
+  claim if succeeds and result.seen.bytes is some(bytes) and not selection.names.is_empty() {
     result.count is some(count) and any saved.decode(source) returned decoded {
       source == bytes and identical(decoded, count)
     }
   }
 
-  stat = io.stat(path) else {
-    return SaveFile { path, count: none, seen: file_changes.Snapshot { bytes: none }, turn: :no_file }
+  stat = io.stat(path) else return SaveFile {
+    path,
+    count: none,
+    seen: file_changes.Snapshot { bytes: none },
+    turn: :no_file,
   }
 
   // Reading a pipe or a terminal could wait for ever.
@@ -35,7 +40,9 @@ pub fn open(path: Path) -> SaveFile fails io.Error | NotACount {
   turn = Turn.held(lock(path)) catch e { Turn.refused(e) }
   seen = file_changes.snapshot(path)
   count = if seen.bytes is some(bytes) { some(saved.decode(bytes)) } else { none }
-  SaveFile { path, count, seen, turn }
+
+  // It may be large, and a full report has no use for it.
+  SaveFile { path, count: if selection.names.is_empty() { none } else { count }, seen, turn }
 }
 
 // The run that we waited for may have put a new file at this name, with a lock of its own.
