@@ -367,6 +367,17 @@ test "a stand-in refuses saved books that lack one part of a link" with scenario
   })
 }
 
+test "a stand-in refuses saved books with half a surrogate pair in a name" with scenarios {
+  with_sale(() => {
+    west = host("west")
+    west.kill()
+    books = west.read_file("books/books.json") else panic("west has saved its books")
+    west.write_file("books/books.json", books.replace("tea", `caf\udce9`))
+    process = west.start_command("fleet west --listen 0.0.0.0:7000 --data books", program: "region")
+    expect process.wait_for_exit(5s) == 1 and process.stderr().contains("surrogate")
+  })
+}
+
 test "stand-ins with the largest stock that there is go on running" with scenarios {
   with_sale(() => {
     for name in names { host(name).kill() }
