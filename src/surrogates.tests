@@ -1,6 +1,6 @@
 // Half a surrogate pair is no character, so a name that has one can't be told from others.
 import server/scenarios { read_file, run_command, write_file }
-import ./lone { regular_check, set_figures, times_asked, with_west }
+import ./lone { regular_check, set_figures, set_replies, times_asked, with_west }
 
 test "a reply with half a surrogate pair is refused" with scenarios {
   with_west(() => {
@@ -46,5 +46,68 @@ test "a fleet file with half a surrogate pair is refused" with scenarios {
   with_west(() => {
     write_file("fleet", `{"west\udce9": "west:7000"}`)
     expect run_command("fleet").exit_code == 2
+  })
+}
+
+// Ways to write part of a JSON string, and the UTF-16 code units that each stands for.
+table Piece   | written: Str | units: Str {
+  high        | `\ud83c`     | "d83c "
+  last_high   | `\uDBFF`     | "dbff "
+  low         | `\udf75`     | "df75 "
+  first_low   | `\uDC00`     | "dc00 "
+  raw_pair    | "🍵"         | "d83c df75 "
+  replacement | `\ufffd`     | "fffd "
+  before_high | `\ud7ff`     | "d7ff "
+  after_low   | `\ue000`     | "e000 "
+  backslash   | `\\`         | "5c "
+  quote       | `\"`         | "22 "
+  letters     | "udf75"      | "75 64 66 37 35 "
+}
+
+type Name = List<Piece> where it.size <= 4
+
+fn written(name: [Piece]) -> Text { "\"{name.map(piece => piece.written).join("")}\"" }
+
+fn units(name: [Piece]) -> Text { name.map(piece => piece.units).join("") }
+
+// Each high half comes just before a low one, and nothing else does.
+fn is_whole(name: [Piece]) -> Bool {
+  every i in 0..=name.size {
+    (name.get(i - 1) is some(:high | :last_high)) == (name.get(i) is some(:low | :first_low))
+  }
+}
+
+test "two names are only counted as one if they're the same" (stocked: Name, held: Name)
+    with scenarios {
+  with_west(() => {
+    set_figures(stocked: "\{{written(stocked)}:5}", held: "\{{written(held)}:5}")
+    expect run_command("fleet --rounds 1").exit_code
+      == if not (is_whole(stocked) and is_whole(held)) {
+        3
+      } else {
+        Int(units(stocked) != units(held))
+      }
+  })
+}
+
+test "a string is refused exactly when it has half a pair, wherever it is" (name: Name)
+    with scenarios {
+  with_west(() => {
+    state = `{"type":"state","round":"ROUND","server":"west","stocked":{},"held":{},"sold":{},`
+      + `"sent":{"west":{"last":1,"units":{}}},"received":{"west":{"last":0,"units":{}}}}`
+    log = `{"type":"log","round":"ROUND","from":"west","last_sent":1,`
+      + `"transfers":[{"number":1,"product":"tea","units":0}]}`
+    count = read_file("count.json") else ""
+    for (good, with_name) in [
+      (`"tea"`, written(name)),
+      (`"round"`, "\"note\":[{written(name)}],\"round\""),
+      (`"held"`, "{written(name)}:0,\"held\""),
+    ] {
+      set_replies("{state}\n{log}".replace(good, with_name))
+      expect run_command("fleet --rounds 1").exit_code == if is_whole(name) { 0 } else { 3 }
+
+      write_file("count.json", count.replace(good, with_name))
+      expect (run_command("fleet --rounds 1 --since count.json").exit_code != 2) == is_whole(name)
+    }
   })
 }
