@@ -25,6 +25,7 @@ None.
 14. Choosing products never changes whether a round is accepted, or who is named as missing.
 15. With `--product`, a saved count is never replaced past a change in a product that wasn't shown,
     or if it has a server that today's count lacks, whatever `--since` names.
+16. Two different names are never counted as one.
 
 ## Other rules
 - A product's total includes its sold units, so it equals what was stocked if nothing went astray.

@@ -1,9 +1,11 @@
 import backoff
 import cli
 import io
+import json
 import settings
 import system
 import uuid
+import /share/exact_json
 import /share/fleet { Server }
 import ./audit { Audit, Finding, are_findings_of, books_balance, gain_at }
 import ./changes { Hidden, hides_nothing, is_unchanged_where }
@@ -362,6 +364,8 @@ fn main() -> u8 {
   claim never uses Stdout except [run, cli.read, cli.report]
   claim io.write_stdout.calls.size <= 1
   claim cli.read<Options> failed _ or any run(_) returned exit { result == exit.code }
+
+  claim never uses json.decode except [exact_json.decode]
 
   options = cli.read<Options>("stockcount") catch e { return cli.report(e) }
   run(options).code

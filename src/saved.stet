@@ -1,6 +1,7 @@
 // A count as it's kept for later counts and other programs, and the JSON that it's kept in.
 import json { Json }
 import time { Timestamp }
+import /share/exact_json
 import /share/protocol { Counts }
 import ./audit { Finding, Place, are_findings_of, gain_at, times_listed }
 import ./names { show }
@@ -163,7 +164,9 @@ fn number(sum: Sum) -> json.Number {
 pub data NotACount { reason: Text }
 
 pub fn decode(bytes: [u8]) -> SavedCount fails NotACount {
-  Document { round, taken, servers, in_transit, findings } = json.decode<Document>(bytes) catch e {
+  Document { round, taken, servers, in_transit, findings } = exact_json.decode<Document>(
+    bytes
+  ) catch e {
     fail NotACount { reason: e.public_message() }
   }
 

@@ -4,6 +4,7 @@ import error
 import json
 import net
 import tasks
+import /share/exact_json
 import /share/fleet { Server }
 import /share/protocol { LinkLog, Reply, Request, Start, State }
 import ./lines { Reader, TooLong }
@@ -114,7 +115,10 @@ fn next_reply(connection: net.Conn, edit reader: Reader, limits: Limits) -> Repl
 
   // A long reply is decoded on another core, so that it doesn't use up the other servers' time.
   line = reader.line()
-  reply = cores.compute(() => json.decode<Reply>(line)) catch e { fail Trouble.garbled("{e}") }
+  reply = cores.compute(() => exact_json.decode<Reply>(line)) catch e {
+    fail Trouble.garbled("{e}")
+  }
+
   reply else fail Trouble.canceled
 }
 

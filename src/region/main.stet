@@ -5,6 +5,7 @@ import json
 import net
 import settings
 import tasks
+import /share/exact_json
 import /share/fleet { Server }
 import /share/protocol { Units }
 import ./books { Books }
@@ -42,7 +43,7 @@ fn read_peers(name: Str) -> List<Server> {
 fn open_books(file: Path, name: Str, peers: [Text], stock: [(Text, Units)]) -> Books {
   if not io.exists(file) { return Books(name, peers, Map.of_pairs(stock)) }
 
-  saved = json.decode<Books>(io.read(file))
+  saved = exact_json.decode<Books>(io.read(file))
   if saved.name != name or Set.of(saved.outboxes.keys()) != Set.of(peers) {
     fail error.other("the saved books are another server's, or another fleet's")
   }
@@ -90,6 +91,8 @@ fn run(options: Options) {
 }
 
 pub fn main() -> u8 {
+  claim never uses json.decode except [exact_json.decode]
+
   options = cli.read<Options>("region") catch e { return cli.report(e) }
   run(options) catch e { return io.report(1, "region: {e}") }
   0

@@ -5,6 +5,7 @@ import net
 import streams
 import system
 import tasks
+import /share/exact_json
 import /share/fleet { Server }
 import /share/protocol { Reply, Spoiled, Start }
 import ./books { Message }
@@ -57,13 +58,13 @@ pub fn answer(connection: net.Conn, name: Str, peers: [Server]) {
   var lines = streams.LineReader.new(system.no_limit)
   if not connection.next_line(edit lines) { return }
 
-  match json.decode<Greeting>(lines.line()) {
+  match exact_json.decode<Greeting>(lines.line()) {
     :start(start) => report_round(connection, start.round)
     :link(Ends { from, to }) => {
       error.check(to == name, "that link is to another server")
       error.check(peers.any(peer => peer.name == from), "that server isn't in the fleet")
       while connection.next_line(edit lines) {
-        Shop.deliver(from, json.decode<List<Message>>(lines.line()), Clock.now())
+        Shop.deliver(from, exact_json.decode<List<Message>>(lines.line()), Clock.now())
         shop.wait_until_saved()
         connection.add("{confirmation}\n")
       }
