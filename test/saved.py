@@ -3,6 +3,7 @@
 import datetime
 import json
 import os
+import signal
 import socketserver
 import subprocess
 import threading
@@ -99,6 +100,22 @@ with open("count.json") as file:
 may_answer.set()
 assert (check.wait(30), overlapping.wait(30)) == (0, 4)
 assert "7  vanished at west" in expect(1, both)[0]
+
+recorded.clear()
+may_answer.clear()
+suspended = start(both)
+try:
+    assert recorded.wait(30)
+    suspended.send_signal(signal.SIGSTOP)
+    recorded.clear()
+    may_answer.set()
+    before, began = saved(), time.monotonic()
+    out, err = expect(3, f"{both} --wait 1s")
+    assert time.monotonic() - began >= 1 and out == "" and "another run has count.json" in err, err
+    assert not recorded.is_set() and saved() == before
+finally:
+    suspended.kill()
+    suspended.wait()
 
 out, err = expect(4, "--save nowhere/count.json")
 assert out.endswith("appeared at west\n") and "nowhere/count.json" in err, (out, err)
