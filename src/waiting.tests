@@ -1,5 +1,8 @@
 // Checks that no other run can hold up a run that saves for longer than `--wait`.
-import server/scenarios { HostProcess, read_file, run_command, start_command, wait }
+import io
+import server/scenarios {
+  HostProcess, main_host, read_file, remove_file, run_command, set_disk_fault, start_command, wait,
+}
 import ./lone { regular_check, set_figures, times_asked, with_west }
 import ./pair { set_delay }
 
@@ -60,5 +63,70 @@ test "--wait is a time above zero" with scenarios {
     refusal = run_command("{regular_check} --wait={limit}")
     expect refusal.exit_code == 2 and refusal.stdout == "" and times_asked() == 1
     expect refusal.stderr.lines()[0].contains("--wait")
+  })
+}
+
+// A run takes 100 ms to be answered, and as long for each sync, so these cover all of its stages.
+type Stage = Int where 0 <= it <= 8
+
+fn suspend_save_at(stage: Stage) {
+  set_delay(100ms)
+  set_disk_fault(:slow(100ms), optional: true)
+  other = start_command("fleet --save count.json")
+  wait(25ms + 50ms * stage)
+  other.signal(:stop)
+  set_disk_fault(:ok, optional: true)
+  wait(100ms)
+  if stage == 8 { expect other.exit_code() == 0 }
+}
+
+test "wherever another run is suspended, a run saves or gives up before it asks" with scenarios {
+  (has_file, stage) = (each(true, false), each(0..=8))
+  with_west(() => {
+    if not has_file { remove_file("count.json") }
+    suspend_save_at(stage)
+    (before, asked) = (read_file("count.json"), times_asked())
+    run = start_command("fleet --save count.json --wait 1s")
+    exit_code = run.wait_for_exit(1200ms)
+    if exit_code == 0 {
+      expect read_file("count.json") != before
+    } else {
+      expect exit_code == 3 and run.stdout() == "" and run.stderr() == gave_up
+      expect read_file("count.json") == before and times_asked() == asked
+    }
+  })
+}
+
+// Neither has a file to lock, so the two only meet when they save.
+test "a first count doesn't wait for ever for one that's suspended after it began" with scenarios {
+  stage = each(0..=8)
+  with_west(() => {
+    remove_file("count.json")
+    set_delay(2s)
+    slow = start_command("fleet --save count.json --wait 1s")
+    wait(100ms)
+    suspend_save_at(stage)
+    before = read_file("count.json")
+    exit_code = slow.wait_for_exit(3s)
+    expect exit_code == if read_file("count.json") == before { 4 } else { 0 }
+    if exit_code == 4 and before is none {
+      expect slow.stderr().contains("in count.json: another run has it")
+    }
+  })
+}
+
+test "the wait doesn't begin again when the file passes to a third run" with scenarios {
+  with_west(() => {
+    check = main_host().run_function(() => {
+      first = io.lock("count.json")
+      waiting = start_command("{regular_check} --wait 1s")
+      wait(600ms)
+      io.save("count.json", io.read("count.json"))
+      _second = io.lock("count.json")
+      _ = take first
+      waiting.wait_for_exit(600ms)
+    })
+
+    expect check == 3 and times_asked() == 1
   })
 }
