@@ -26,6 +26,7 @@ None.
 15. With `--product`, a saved count is never replaced past a change in a product that wasn't shown,
     or if it has a server that today's count lacks, whatever `--since` names.
 16. Two different names are never counted as one.
+17. A run that gives up waiting changes nothing.
 
 ## Other rules
 - A product's total includes its sold units, so it equals what was stocked if nothing went astray.
@@ -65,9 +66,13 @@ None.
   server's figure above 2^63 - 1, or a sum of 2^126 or more either way.
 - A `--save` file that can't be read, or is a folder, a pipe or a device, is refused with exit code 2.
   If it's a saved count that can't be written to or locked, the report is printed, and saving fails.
-- A run that saves waits, for as long as it takes, for any other that's saving to the same file, before
-  it reads a saved count or asks a server. If the file is made or changed in another way during the
-  count, it's left alone, and saving fails. So of two first counts at once, only one is saved.
+- A run that saves waits for its turn before it reads the fleet file or a saved count. After 10 seconds
+  of waiting for an existing file, it says so on standard error. If the file is made or changed in another
+  way during the count, it's left alone, and saving fails. So of two first counts at once, only one is saved.
+- A first count has no file to hold, so it only keeps others waiting while it writes one. If it's
+  suspended there after another run has begun to count, that run prints its report and waits for the rest
+  of its `--wait`. Then saving fails, with exit code 4.
+- `--wait` has to be above zero even without `--save`.
 - The stand-in server uses `--stock` only at its first start, takes the last if a product is given
   twice, refuses saved books if the fleet's names have changed, and drops a round that's still
   uncollected after ten minutes. It skips a sale or a transfer that would take one of its figures past

@@ -13,7 +13,7 @@ import ./names { show }
 import ./problems
 import ./report
 import ./round
-import ./save_file { SaveFile }
+import ./save_file { InUse, SaveFile }
 import ./saved { NotACount, SavedCount }
 import ./selection { Selection }
 import ./session { Limits, Mebibytes }
@@ -28,10 +28,12 @@ data Options {
   max_reply: Mebibytes = 256,  // the longest line to accept from a server, in MiB
   save: cli.File?,             // save the count in this file, as JSON
   since: cli.File?,            // report what has changed since the count that's saved in this file
+  wait: Wait = 10m,            // how long to wait for another run that has the --save file
   products: List<Text>,        // show only this product
 } where timeout > 0s, "--timeout has to be above zero"
 
 type Rounds = Int where 1 <= it
+type Wait = Duration where it > 0s, "has to be above zero"
 
 Options is cli.Cli { fleet as "FLEET", products as "--product NAME" }
 
@@ -61,7 +63,7 @@ fn read_fleet() -> List<Server> {
 }
 
 // The count can't begin, because of a file that an option names.
-data Refusal { problems: List<Text> }
+data Refusal { problems: List<Text>, exit: Exit = :bad_input }
 
 fn refusal(file: cli.File, problems: [Text]) -> Refusal {
   Refusal { problems: problems.map(problem => "{show(file.text())} {problem}") }
@@ -69,16 +71,20 @@ fn refusal(file: cli.File, problems: [Text]) -> Refusal {
 
 fn refuse(refused: Refusal) -> Exit {
   for problem in refused.problems { say(problem) }
-  :bad_input
+  refused.exit
 }
 
-fn open_to_save(file: cli.File, selection: Selection) -> SaveFile fails Refusal {
-  save_file.open(file.path(), selection) catch e {
+fn open_to_save(file: cli.File, selection: Selection, wait: Wait) -> SaveFile fails Refusal {
+  save_file.open(file.path(), selection, wait) catch e {
     fail match e {
       io.Error(failure) =>
         refusal(file, ["can't be checked before it's replaced: {failure.reason}"])
       NotACount(not_one) =>
         refusal(file, ["isn't a saved count, so it won't be replaced: {not_one.reason}"])
+      InUse(_) => Refusal {
+        problems: ["another run has {show(file.text())}, so no count was taken (see --wait)"],
+        exit: :no_count,
+      }
     }
   }
 }
@@ -279,7 +285,12 @@ fn run(options: Options) -> Exit {
   claim before print_count(_, _, selection) { identical(selection, selection_of(options)) }
   claim before print_changes(_, _, _, selection) { identical(selection, selection_of(options)) }
 
-  claim if read_fleet failed _ or open_to_save failed _ or read_earlier failed _ {
+  claim if save_file.open failed InUse {} {
+    result.code == 3
+      and take_snapshot never called
+      and io.write_stdout never called
+      and SaveFile.replace never called
+  } else if read_fleet failed _ or open_to_save failed _ or read_earlier failed _ {
     result.code == 2 and take_snapshot never called and io.write_stdout never called
   } else if take_snapshot returned none {
     result.code == 3 and io.write_stdout never called
@@ -299,7 +310,10 @@ fn run(options: Options) -> Exit {
   }
 
   // The count that's replaced never has a change or a server that the report couldn't show.
-  claim before save_file.open(_, selection) { identical(selection, selection_of(options)) }
+  claim before save_file.open(_, selection, wait) {
+    identical(selection, selection_of(options)) and wait == options.wait
+  }
+
   claim before SaveFile.replace(file, today) {
     if file.count is some(replaced) { hides_nothing(replaced, today, selection_of(options)) }
   }
@@ -323,7 +337,9 @@ fn run(options: Options) -> Exit {
 
   // This waits for our turn, so it has to come before `--since` is read. It's also before the fleet
   // file, which the runtime won't read if `--save` names it.
-  target = options.save.map(file => open_to_save(file, selection)) catch e { return refuse(e) }
+  target = options.save.map(file => open_to_save(file, selection, options.wait)) catch e {
+    return refuse(e)
+  }
 
   servers = read_fleet() catch e {
     say("{e}")
@@ -353,7 +369,12 @@ fn run(options: Options) -> Exit {
       return not_saved(file, describe(hidden))
     }
 
-    file.replace(today) catch e { return not_saved(file, "{e.reason}") }
+    file.replace(today) catch e {
+      return not_saved(
+        file,
+        if e.reason is :busy { "another run has it (see --wait)" } else { "{e.reason}" },
+      )
+    }
   }
 
   exit
