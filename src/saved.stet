@@ -4,6 +4,7 @@ import time { Timestamp }
 import /share/exact_json
 import /share/protocol { Counts }
 import ./audit { Finding, Place, are_findings_of, gain_at, times_listed }
+import ./mending
 import ./names { show }
 import ./snapshot { Link, Snapshot }
 import ./tally { Tally }
@@ -167,13 +168,17 @@ pub fn decode(bytes: [u8]) -> SavedCount fails NotACount {
   Document { round, taken, servers, in_transit, findings } = exact_json.decode<Document>(
     bytes
   ) catch e {
-    fail NotACount { reason: e.public_message() }
+    fail NotACount { reason: mending.explain(bytes, e) else e.public_message() }
   }
 
   var moving = Map<Text, Sum>()
   for product, units in in_transit {
-    moving[product] = sum_of(units)
-    if moving[product] < 0 { fail NotACount { reason: "units in transit are below zero" } }
+    sum = sum_of(units) else fail impossible(mending.subject("in_transit", of: product), units)
+    if sum < 0 {
+      fail NotACount { reason: "{mending.subject("in_transit", of: product)}: must be at least 0" }
+    }
+
+    moving[product] = sum
   }
 
   var gains = Map<Spot, Sum>()
@@ -183,7 +188,10 @@ pub fn decode(bytes: [u8]) -> SavedCount fails NotACount {
       fail NotACount { reason: "a finding of {show(entry.product)} is listed twice" }
     }
 
-    gains[spot] = sum_of(entry.units)
+    gains[spot] = sum_of(entry.units) else fail impossible(
+      mending.subject("units", entry.product, "findings", entry.at, entry.from, entry.to),
+      entry.units,
+    )
   }
 
   SavedCount { round, taken: time_of(taken), servers, in_transit: moving, gains }
@@ -203,9 +211,12 @@ fn listed(server: Str, servers: Map<Text, Figures>) -> Text fails NotACount {
   fail NotACount { reason: "it has a finding about {show(server)}, but doesn't list that server" }
 }
 
-fn sum_of(units: json.Number) -> Sum fails NotACount {
-  problem = NotACount { reason: "no count has {units.source} units" }
-  Sum.of(i128.parse(units.source) catch _ { fail problem }) else fail problem
+fn sum_of(units: json.Number) -> Sum? {
+  Sum.of(i128.parse(units.source) catch _ { return none })
+}
+
+fn impossible(subject: Str, units: json.Number) -> NotACount {
+  NotACount { reason: "{subject}: no count has {units.source} units" }
 }
 
 fn time_of(text: Str) -> Timestamp fails NotACount {

@@ -8,6 +8,7 @@ import /share/exact_json
 import /share/fleet { Server }
 import /share/protocol { LinkLog, Reply, Request, Start, State }
 import ./lines { Reader, TooLong }
+import ./mending
 import ./names
 import ./snapshot { Piece }
 
@@ -115,11 +116,13 @@ fn next_reply(connection: net.Conn, edit reader: Reader, limits: Limits) -> Repl
 
   // A long reply is decoded on another core, so that it doesn't use up the other servers' time.
   line = reader.line()
-  reply = cores.compute(() => exact_json.decode<Reply>(line)) catch e {
-    fail Trouble.garbled("{e}")
-  }
+  cores.compute(() => decode(line)) else fail Trouble.canceled
+}
 
-  reply else fail Trouble.canceled
+fn decode(line: [u8]) -> Reply fails Trouble {
+  exact_json.decode<Reply>(line) catch e {
+    fail Trouble.garbled(mending.explain(line, e) else "{e}")
+  }
 }
 
 fn trouble_of(failure: error.Error) -> Trouble {
