@@ -74,6 +74,6 @@ None.
   of its `--wait`. Then saving fails, with exit code 4.
 - `--wait` has to be above zero even without `--save`.
 - The stand-in server uses `--stock` only at its first start, takes the last if a product is given
-  twice, refuses saved books if the fleet's names have changed, and drops a round that's still
-  uncollected after ten minutes. It skips a sale or a transfer that would take one of its figures past
-  2^63 - 1, and leaves an incoming one with its sender until there's room.
+  twice, and drops a round that's still uncollected after ten minutes. It skips a sale or a transfer
+  that would take one of its figures past 2^63 - 1, and leaves an incoming one with its sender until
+  there's room.
