@@ -87,6 +87,18 @@ test "a saved server that today's count lacks is named, and stops only a save wi
   })
 }
 
+test "a saved server that the fleet lacks isn't held against a run that takes no count"
+    with scenarios {
+  with_west(() => {
+    before = saved_text().replace(`"west":`, `"north":{"stocked":{},"held":{},"sold":{}},"west":`)
+    write_file("count.json", before)
+    write_file("fleet", `{"west": "127.0.0.1:1"}`)
+    count = run_command("fleet --rounds 1 --timeout 1s --save count.json --product mug")
+    expect count.exit_code == 3 and count.stdout == "" and count.stderr.contains("west is missing")
+    expect saved_text() == before
+  })
+}
+
 type Figure = Int where 0 <= it <= 2
 type Books = (Figure, Figure, Figure)  // A product's stocked, held and sold units.
 type Product = tea | mug

@@ -2,6 +2,7 @@
 import io
 import server/scenarios {
   HostProcess, main_host, read_file, remove_file, run_command, set_disk_fault, start_command, wait,
+  write_file,
 }
 import ./lone { regular_check, set_figures, times_asked, with_west }
 import ./pair { set_delay }
@@ -54,6 +55,15 @@ test "--wait limits only the wait for a turn" with scenarios {
 
     _ = suspended_check()
     expect run_command("fleet --since count.json --wait {limit}").exit_code == 0
+  })
+}
+
+test "with --wait, a server that's down is still what's named" with scenarios {
+  options = each("--since count.json --save count.json --wait 1s", "--wait 10m")
+  with_west(() => {
+    write_file("fleet", `{"west": "127.0.0.1:1"}`)
+    count = run_command("fleet --rounds 1 --timeout 1s {options}")
+    expect count.exit_code == 3 and count.stdout == "" and count.stderr.contains("west is missing")
   })
 }
 
