@@ -87,6 +87,8 @@ fn lock(path: Path, deadline: MonotonicTime) -> io.File fails io.Error | InUse {
 // `io.update` takes. This waits for that turn, and reads and changes nothing. Any other trouble is
 // left for the save to report.
 fn wait_for_save(path: Path, deadline: MonotonicTime) fails InUse {
+  claim io.update never returned _
+
   io.update(
     path,
     max_bytes: 0,
