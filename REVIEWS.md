@@ -1,5 +1,8 @@
 # Reviews
 
+Each entry is of the program as it was. Both bugs below have since been fixed, and the questions about
+`--save` with `--product`, the wait, retiring a server and `null` are settled in README.md.
+
 ## 2027-01-09, of fbaeb3a
 
 Two bugs, both on unusual input. Each gives exit code 0 where units are gone.
