@@ -5,28 +5,27 @@ None.
 
 ## Rules that must always hold
 1. Every unit is counted once, as held, sold or in transit.
-2. Pieces from different rounds are never combined.
+2. Pieces from different rounds are never combined. A round that's spoiled by a crash is started again,
+   and nothing of it is kept.
 3. A round that shows a message received but not yet sent is rejected.
-4. The last round names every missing server, whether or not the fleet file lists it, and every
-   stalled link between two servers that answered. A missing server's stock is never guessed, so no
-   numbers are printed from a round with a missing server, a stalled link or a reply that was cut off.
-5. A round that's spoiled by a crash is started again, and nothing of it is kept.
-6. Units that appeared or vanished are reported at the server or link where it happened, even if
-   they cancel out, and nothing is reported where the books balance. With `--since`, that's so of the
-   difference from the saved count. With `--product`, it's so of the products that are named.
-7. The sale doesn't pause for a count.
-8. No server is called missing only because its logs are late.
-9. When `--since` and `--save` name one file, it never moves past a change that wasn't reported. Once
-   it has moved, that change isn't reported again.
-10. A saved count is whole and comes from one accepted round, whatever crashes.
-11. Nothing in a saved count enters today's totals, or stands in for a missing server.
-12. `--save` never replaces a file that isn't a saved count.
-13. A product that's shown has exactly the figures and rows that it has in the full report.
-14. Choosing products never changes whether a round is accepted, or who is named as missing.
-15. With `--product`, a saved count is never replaced past a change in a product that wasn't shown,
-    or if it has a server that today's count lacks, whatever `--since` names.
-16. Two different names are never counted as one.
-17. A run that gives up waiting changes nothing.
+4. Missing servers are named, and their stock is never guessed. The last round names each one, whether or
+   not the fleet file lists it. Late logs alone never make a server missing: between two servers that
+   answered, each stalled link is named instead. No numbers are printed from a round with a missing
+   server, a stalled link or a reply that was cut off, and nothing in a saved count enters today's totals
+   or stands in for a server.
+5. Units that appeared or vanished are reported at the server or link where it happened, even if they
+   cancel out, and nothing is reported where the books balance. With `--since`, that's so of the
+   difference from the saved count. `--product` only chooses which products are shown: each has exactly
+   its figures and rows of the full report, and the same rounds are accepted and the same servers named.
+6. The sale doesn't pause for a count.
+7. Neither the regular check nor `--product` hides a change and then saves past it. When `--since` and
+   `--save` name one file, it moves only once its changes have been reported, and they aren't reported
+   again. With `--product`, whatever `--since` names, it stays as it is if a product that isn't shown has
+   changed, or if it has a server that today's count lacks.
+8. A saved count is whole and comes from one accepted round, whatever crashes.
+9. `--save` never replaces a file that isn't a saved count.
+10. Two different names are never counted as one.
+11. A run that gives up waiting changes nothing.
 
 ## Other rules
 - A product's total includes its sold units, so it equals what was stocked if nothing went astray.
