@@ -1,4 +1,4 @@
-import ./samples { sample_with, tea }
+import ./helpers/samples { sample_with, tea }
 
 const link: Place = :link(Link { from: "east", to: "west" })
 

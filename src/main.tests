@@ -7,7 +7,7 @@ import server/scenarios {
   CommandResult, becomes_true, heal_network, host, main_host, run_command, wait, write_file,
 }
 import /share/protocol { Flow, Reply, Request, Spoiled }
-import ./samples { sample_pieces }
+import ./helpers/samples { sample_pieces }
 
 // What a scripted server does in one round. All but `ok` go wrong in some way.
 type Act =

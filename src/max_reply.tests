@@ -5,7 +5,7 @@ import streams
 import server/scenarios { CommandResult, host, run_command, wait, write_file }
 import /share/protocol { Reply, Request }
 import ./main
-import ./samples { sample_pieces }
+import ./helpers/samples { sample_pieces }
 
 const mib = 1_048_576
 

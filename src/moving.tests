@@ -5,8 +5,8 @@ import tasks
 import server/scenarios {
   CommandResult, main_host, read_file, run_command, start_command, wait, write_file,
 }
-import ./pair { rounds_asked, set_books, set_delay, with_pair }
-import ./samples { saved_sample }
+import ./helpers/pair { rounds_asked, set_books, set_delay, with_pair }
+import ./helpers/samples { saved_sample }
 import ./saved { SavedCount }
 
 const both = "fleet --since count.json --save count.json"

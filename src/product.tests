@@ -5,8 +5,8 @@ import tasks
 import server/scenarios { CommandResult, main_host, read_file, run_command, write_file }
 import ./audit { Place }
 import ./names { show }
-import ./pair { Books, below_heading, rounds_asked, set_books, with_pair }
-import ./samples
+import ./helpers/pair { Books, below_heading, rounds_asked, set_books, with_pair }
+import ./helpers/samples
 import ./saved { SavedCount, Spot }
 
 const east: Books = (100, 77, 20)

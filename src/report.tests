@@ -1,5 +1,5 @@
 import ./audit { Audit }
-import ./samples { sample_with }
+import ./helpers/samples { sample_with }
 import ./selection { Selection }
 import ./snapshot { Piece }
 

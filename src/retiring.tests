@@ -1,7 +1,7 @@
 // Follows README.md's steps for retiring a server, where east has passed 3 tea to west.
 import server/scenarios { host, read_file, run_command, write_file }
-import ./lone { regular_check }
-import ./pair { set_books, with_pair }
+import ./helpers/lone { regular_check }
+import ./helpers/pair { set_books, with_pair }
 
 test "a dropped link shows as a finding, which a fresh save takes as known" with scenarios {
   (kept, retired, (stocked, held, sold), finding) = each(

@@ -1,8 +1,8 @@
 // Runs the real command with `--save`.
 import json
 import server/scenarios { host, read_file, run_command, start_command, wait, write_file }
-import ./pair { below_heading, fleet, rounds_asked, run_unread, set_delay, with_pair }
-import ./samples { saved_sample }
+import ./helpers/pair { below_heading, fleet, rounds_asked, run_unread, set_delay, with_pair }
+import ./helpers/samples { saved_sample }
 import ./saved
 
 fn saved_text() -> Text { read_file("count.json") else panic("nothing was saved") }

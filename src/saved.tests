@@ -1,6 +1,6 @@
 import /share/protocol { Units }
 import ./audit { Audit }
-import ./samples { sample_with, saved_sample }
+import ./helpers/samples { sample_with, saved_sample }
 import ./snapshot { Piece }
 
 fn count_after(change: fn(edit Map<Text, Piece>)) -> SavedCount {

@@ -1,8 +1,8 @@
 // Runs the real command with `--since`, against a count in which west has lost 7 tea.
 import server/scenarios { CommandResult, host, read_file, run_command, write_file }
 import ./audit { Place }
-import ./pair { Books, Fate, below_heading, rounds_asked, run_unread, set_books, with_pair }
-import ./samples { saved_sample }
+import ./helpers/pair { Books, Fate, below_heading, rounds_asked, run_unread, set_books, with_pair }
+import ./helpers/samples { saved_sample }
 import ./saved { Spot }
 
 const both = "fleet --since count.json --save count.json"

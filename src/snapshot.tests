@@ -1,4 +1,4 @@
-import ./samples { sample_pieces, sample_with }
+import ./helpers/samples { sample_pieces, sample_with }
 
 const link = Link { from: "east", to: "west" }
 

@@ -1,4 +1,4 @@
-import ./samples { sample_with, tea }
+import ./helpers/samples { sample_with, tea }
 import ./selection { Selection }
 
 test "units in transit are counted beside those that are held and sold" {

@@ -1,7 +1,7 @@
 // Checks that a count of only some products never moves a saved count past what it didn't show.
 import server/scenarios { read_file, run_command, start_command, wait, write_file }
-import ./lone { make_link, regular_check, remove_link, set_figures, with_west }
-import ./pair { set_delay }
+import ./helpers/lone { make_link, regular_check, remove_link, set_figures, with_west }
+import ./helpers/pair { set_delay }
 import ./saved
 
 const loss = "tea          7  vanished at west\n"

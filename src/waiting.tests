@@ -4,8 +4,8 @@ import server/scenarios {
   HostProcess, main_host, read_file, remove_file, run_command, set_disk_fault, start_command, wait,
   write_file,
 }
-import ./lone { regular_check, set_figures, times_asked, with_west }
-import ./pair { set_delay }
+import ./helpers/lone { regular_check, set_figures, times_asked, with_west }
+import ./helpers/pair { set_delay }
 
 const gave_up = "stockcount: another run has count.json, so no count was taken (see --wait)\n"
 

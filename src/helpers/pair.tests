@@ -6,9 +6,9 @@ import streams
 import tasks
 import server/scenarios { CommandResult, host, run_command }
 import /share/protocol { Flow, LinkLog, Reply, Request, State, Transfer }
-import ./main
+import ../main
 import ./samples { tea }
-import ./snapshot { Piece }
+import ../snapshot { Piece }
 
 // A server's stocked, held and sold tea.
 pub type Books = (Int, Int, Int)

@@ -1,6 +1,6 @@
 // A small round that other tests start from.
 import /share/protocol { Counts, Flow, LinkLog, State, Transfer }
-import ./snapshot { Piece, Snapshot }
+import ../snapshot { Piece, Snapshot }
 
 pub fn tea(units: Int) -> Counts { Map.of_pairs([("tea", units)]) }
 
