@@ -1,7 +1,7 @@
 // Checks that the message for a refused reply or saved count says what to mend.
 import json
 import server/scenarios { read_file, run_command, write_file }
-import ./helpers/lone { set_figures, set_replies, with_west }
+import ./helpers/west { set_figures, set_replies, with_west }
 import ./names { show }
 
 fn expect_refused_reply(reason: Str) {

@@ -1,7 +1,8 @@
 // Follows README.md's steps for retiring a server, where east has passed 3 tea to west.
 import server/scenarios { host, read_file, run_command, write_file }
-import ./helpers/lone { regular_check }
+import ./helpers/west { regular_check }
 import ./helpers/pair { set_books, with_pair }
+import ./helpers/scripted { Answer, fleet_file, set_answers }
 
 test "a dropped link shows as a finding, which a fresh save takes as known" with scenarios {
   (kept, retired, (stocked, held, sold), finding) = each(
@@ -15,18 +16,15 @@ test "a dropped link shows as a finding, which a fresh save takes as known" with
     last = read_file("count.json")
 
     host(retired).kill()
-    write_file("fleet", "\{\"{kept}\": \"{kept}:7000\"}")
+    write_file("fleet", fleet_file([kept]))
     linked = run_command("fleet --save count.json --rounds 1")
     expect linked.exit_code == 3 and linked.stderr.contains("{retired} is missing")
 
-    host(kept).write_file(
-      "replies",
-      """
-        \{"type":"state","round":"ROUND","server":"{kept}","sent":\{},"received":\{},
-        "stocked":\{"tea":{stocked}},"held":\{"tea":{held}},"sold":\{"tea":{sold}}}
-        """.replace("\n", "")
-        + "\n",
-    )
+    without_links = """
+      \{"type":"state","round":"ROUND","server":"{kept}","sent":\{},"received":\{},
+      "stocked":\{"tea":{stocked}},"held":\{"tea":{held}},"sold":\{"tea":{sold}}}
+      """.replace("\n", "")
+    set_answers(kept, [Answer { text: "{without_links}\n" }])
 
     // Only `--save` alone can begin again.
     expect run_command(regular_check).exit_code == 2

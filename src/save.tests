@@ -1,7 +1,7 @@
 // Runs the real command with `--save`.
 import json
 import server/scenarios { host, read_file, run_command, start_command, wait, write_file }
-import ./helpers/pair { below_heading, fleet, rounds_asked, run_unread, set_delay, with_pair }
+import ./helpers/pair { below_heading, rounds_asked, run_unread, set_delay, with_pair }
 import ./helpers/samples { saved_sample }
 import ./saved
 
@@ -68,6 +68,7 @@ test "a count that can't be saved is still reported, with exit code 4" with scen
 test "a file that isn't a saved count is refused before any server is asked" with scenarios {
   path = each("fleet", "empty", "torn", "folder")
   with_pair(() => {
+    fleet = read_file("fleet")
     write_file("empty", "")
     write_file("torn", saved_sample[..100])
     write_file("folder/count.json", saved_sample)
@@ -86,6 +87,7 @@ test "a file that's written during the count isn't replaced" with scenarios {
     set_delay(2s)
     count = start_command("fleet --save count.json")
     wait(1s)
+    fleet = read_file("fleet") else panic("it's given")
     write_file("count.json", fleet)
     expect count.wait_for_exit(5s) == 4 and count.stderr().contains("count.json")
     expect read_file("count.json") == fleet

@@ -1,6 +1,6 @@
 // Half a surrogate pair is no character, so a name that has one can't be told from others.
 import server/scenarios { read_file, run_command, write_file }
-import ./helpers/lone { regular_check, set_figures, set_replies, times_asked, with_west }
+import ./helpers/west { regular_check, set_figures, set_replies, times_asked, with_west }
 
 test "a reply with half a surrogate pair is refused" with scenarios {
   with_west(() => {

@@ -1,7 +1,7 @@
 // Checks that a count of only some products never moves a saved count past what it didn't show.
 import server/scenarios { read_file, run_command, start_command, wait, write_file }
-import ./helpers/lone { make_link, regular_check, remove_link, set_figures, with_west }
-import ./helpers/pair { set_delay }
+import ./helpers/west { make_link, regular_check, remove_link, set_figures, with_west }
+import ./helpers/scripted { set_delay_at }
 import ./saved
 
 const loss = "tea          7  vanished at west\n"
@@ -22,7 +22,7 @@ test "a loss isn't passed over when the link that --since names changes" with sc
     write_file("copy.json", before)
     make_link("count.json", "latest.json")
     lose_tea()
-    set_delay(1s)
+    set_delay_at("west", 1s)
     count = start_command("fleet --since latest.json --save count.json --product mug")
     wait(300ms)
     remove_link("latest.json")

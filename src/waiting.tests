@@ -4,18 +4,18 @@ import server/scenarios {
   HostProcess, main_host, read_file, remove_file, run_command, set_disk_fault, start_command, wait,
   write_file,
 }
-import ./helpers/lone { regular_check, set_figures, times_asked, with_west }
-import ./helpers/pair { set_delay }
+import ./helpers/west { regular_check, set_figures, times_asked, with_west }
+import ./helpers/scripted { set_delay_at }
 
 const gave_up = "stockcount: another run has count.json, so no count was taken (see --wait)\n"
 
 // It has its turn at count.json, and has asked west.
 fn suspended_check() -> HostProcess {
-  set_delay(500ms)
+  set_delay_at("west", 500ms)
   check = start_command("{regular_check} --timeout 24h")
   wait(200ms)
   check.signal(:stop)
-  set_delay(10ms)
+  set_delay_at("west", 10ms)
   check
 }
 
@@ -48,7 +48,7 @@ test "a check goes ahead if the other run ends within the wait" with scenarios {
 test "--wait limits only the wait for a turn" with scenarios {
   limit = each("1ms", "10m", "100000000h")
   with_west(() => {
-    set_delay(2s)
+    set_delay_at("west", 2s)
     before = read_file("count.json")
     expect run_command("{regular_check} --wait {limit}").exit_code == 0
     expect read_file("count.json") != before
@@ -80,7 +80,7 @@ test "--wait is a time above zero" with scenarios {
 type Stage = Int where 0 <= it <= 8
 
 fn suspend_save_at(stage: Stage) {
-  set_delay(100ms)
+  set_delay_at("west", 100ms)
   set_disk_fault(:slow(100ms), optional: true)
   other = start_command("fleet --save count.json")
   wait(25ms + 50ms * stage)
@@ -112,7 +112,7 @@ test "a first count doesn't wait for ever for one that's suspended after it bega
   stage = each(0..=8)
   with_west(() => {
     remove_file("count.json")
-    set_delay(2s)
+    set_delay_at("west", 2s)
     slow = start_command("fleet --save count.json --wait 1s")
     wait(100ms)
     suspend_save_at(stage)

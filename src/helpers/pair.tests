@@ -1,14 +1,9 @@
-// Two servers that give whatever pieces a test sets, for tests of the real command's saved counts.
-import io
-import json
-import net
-import streams
-import tasks
-import server/scenarios { CommandResult, host, run_command }
-import /share/protocol { Flow, LinkLog, Reply, Request, State, Transfer }
-import ../main
-import ./samples { tea }
+// A fleet of east and west, whose books a test sets.
+import server/scenarios { CommandResult }
+import /share/protocol { Flow, LinkLog, State, Transfer }
 import ../snapshot { Piece }
+import ./samples { tea }
+import ./scripted { rounds_asked_at, set_delay_at, set_piece, with_servers }
 
 // A server's stocked, held and sold tea.
 pub type Books = (Int, Int, Int)
@@ -53,61 +48,23 @@ pub fn set_books(east: Books, west: Books, fate: Fate, others: [(Str, Books)] = 
       receiver.logs["east"].transfers.push(Transfer { number: 2, product: "tea", units: 3 })
   }
 
-  for piece in [sender, receiver] {
-    replies = [Reply.state(piece.state)] + piece.logs.values().map(log => Reply.log(log))
-    lines = replies.map(reply => "{json.encode(reply)}\n").join("")
-    host(piece.state.server).write_file("replies", lines)
-  }
+  set_piece(sender)
+  set_piece(receiver)
 }
 
-// The servers take this long to answer, with their books as they were when they were asked.
 pub fn set_delay(delay: Duration) {
-  for name in ["east", "west"] { host(name).write_file("delay", "{delay.ms()}") }
+  for server in ["east", "west"] { set_delay_at(server, delay) }
 }
 
-fn answer(connection: net.Conn) {
-  var lines = streams.LineReader.new(1000)
-  if not connection.next_line(edit lines) { return }
-  :start(start) = json.decode<Request>(lines.line())
-  replies = io.read_text("replies").replace("ROUND", start.round)
-  delay = io.read_text("delay").to_int() else panic("no delay")
-  io.append_lines("rounds", "{start.round}\n")
-  _ = tasks.sleep(Duration.from_ms(delay))
-  connection.add(replies)
-}
-
-fn pair_server() -> u8 {
-  listener = net.listen("0.0.0.0", 7000) catch e { panic("{e}") }
-  _ = tasks.workers(
-    () => listener.next_client(),
-    connection => {
-      answer(connection) catch _ {}  // The command may hang up first.
-    },
-  )
-  0
-}
-
-// The rounds that east has been asked for.
-pub fn rounds_asked() -> List<Text> {
-  (host("east").read_file("rounds") else "").lines().map(line => "{line}")
-}
-
-pub const fleet = `{"east": "east:7000", "west": "west:7000"}`
+pub fn rounds_asked() -> List<Text> { rounds_asked_at("east") }
 
 // The scene begins with the books of `samples.saved_sample`.
 pub fn with_pair(scene: fn()) {
-  scenarios.run(
-    main.main,
-    autostart: false,
-    files: [("fleet", fleet)],
-    other_programs: _ => pair_server(),
-    () => {
-      set_books((100, 77, 20), (50, 38, 5), :in_transit)
-      set_delay(10ms)
-      for name in ["east", "west"] { host(name).start_service("", program: "pair") }
-      scene()
-    },
-  )
+  with_servers(["east", "west"], () => {
+    set_books((100, 77, 20), (50, 38, 5), :in_transit)
+    set_delay(10ms)
+    scene()
+  })
 }
 
 // Nobody reads this run's standard output.
