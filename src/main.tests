@@ -1,18 +1,16 @@
 // Runs the real command against servers that follow a script.
-import json
-import net
-import streams
-import tasks
 import server/scenarios {
   CommandResult, becomes_true, heal_network, host, main_host, run_command, wait, write_file,
 }
-import /share/protocol { Flow, Reply, Request, Spoiled }
+import /share/protocol { Flow, Spoiled }
 import ./helpers/samples { sample_pieces }
+import ./helpers/scripted {
+  Answer, lines_of, replies_of, rounds_asked_at, set_answers, set_delay_at, with_servers,
+}
 
 // What a scripted server does in one round. All but `ok` go wrong in some way.
 type Act =
   | ok
-  | slow
   | leak
   | crash
   | crash_mid_line
@@ -33,15 +31,8 @@ type Act =
   | wrong_marker
   | logged_twice
 
-fn line_of(reply: Reply) -> Text { "{json.encode(reply)}\n" }
-
-fn play(connection: net.Conn, name: Str, act: Act) {
-  var lines = streams.LineReader.new(1000)
-  if not connection.next_line(edit lines) { return }
-  :start(start) = json.decode<Request>(lines.line())
-  Console.print(start.round)
-
-  var piece = copy sample_pieces(if act is :stale { "old" } else { start.round })[name]
+fn answer_of(name: Str, act: Act) -> Answer {
+  var piece = copy sample_pieces(if act is :stale { "old" } else { "ROUND" })[name]
   if act is :leak { piece.state.held["tea"] -= 1 }
   if act is :early { piece.state.received["east"].last = 4 }
   if act is :stale_log { piece.logs["east"].round = "old" }
@@ -50,59 +41,45 @@ fn play(connection: net.Conn, name: Str, act: Act) {
   if act is :one_ended { piece.state.sent["east"] = Flow { last: 0, units: Map() } }
   if act is :wrong_marker { piece.logs["east"].last_sent = 4 }
   if act is :logged_twice { piece.logs["east"].transfers[1].number = 2 }
-  state = line_of(:state(piece.state))
-  logs = piece.logs.values().map(log => line_of(:log(log))).join("")
+  replies = replies_of(piece)
+  (state, logs) = (lines_of(replies[..1]), lines_of(replies[1..]))
 
-  if act is :slow { _ = tasks.sleep(8s) }
-  connection.add(match act {
-    :ok | :slow | :leak | :stale | :stale_log | :early => state + logs
+  text = match act {
+    :ok | :leak | :stale | :stale_log | :early => state + logs
     :stray_log | :impostor | :one_ended | :wrong_marker | :logged_twice => state + logs
     :log_first => logs + state
-    :refuse => line_of(:spoiled(Spoiled { reason: "busy" }))
+    :refuse => lines_of([:spoiled(Spoiled { reason: "busy" })])
     :crash | :stall => state
     :crash_mid_line => state + logs.trim_end()
     :hang => ""
     :babble => "hello\n"
     :flood => state + "x".repeat(1_048_577)
     :repeat => state + state
-    :give_up => state + line_of(:spoiled(Spoiled { reason: "busy\nforged" }))
+    :give_up => state + lines_of([:spoiled(Spoiled { reason: "busy\nforged" })])
+  }
+
+  Answer { text, hangs_up: act is not :hang | :stall }
+}
+
+// `acts` has a word for each round. A server with none is down.
+fn set_acts(name: Str, acts: Str) {
+  if acts.is_empty() { return host(name).kill() }
+  set_answers(name, acts.words().map(word => {
+    answer_of(name, Act.from_name(word) else panic("no such act"))
+  }))
+}
+
+// Both servers give their pieces of the sample round, unless the scene changes that.
+fn with_sample(scene: fn()) {
+  with_servers(["east", "west"], () => {
+    for name in ["east", "west"] { set_acts(name, "ok") }
+    scene()
   })
-
-  if act is :hang | :stall { _ = Net.wait_for_close(connection) }
 }
 
-// Takes its name, and then an Act for each round.
-fn scripted_server() -> u8 {
-  words = Env.args()
-  listener = net.listen("0.0.0.0", 7000) catch e { panic("{e}") }
-  for word in words[1..] {
-    :ok(connection) = listener.next_client() else break
-    play(connection, words[0], Act.from_name(word) else panic("no such act")) catch _ {}
-  }
-
-  0
-}
-
-fn with_tool(scene: fn()) {
-  scenarios.run(
-    main,
-    autostart: false,
-    files: [("fleet", `{"east": "east:7000", "west": "west:7000"}`)],
-    other_programs: _ => scripted_server(),
-    scene,
-  )
-}
-
-// A server with no acts is down.
 fn count_with(east: Str, west: Str, rounds: Int = 1, options: Str = "") -> CommandResult {
-  for (name, acts) in [("east", east), ("west", west)] {
-    machine = host(name)
-    if not acts.is_empty() {
-      _ = machine.start_command("{name} {acts}", program: "scripted")
-    }
-  }
-
-  wait(100ms)
+  set_acts("east", east)
+  set_acts("west", west)
   run_command("fleet --rounds {rounds} --max-reply 1 {options}")
 }
 
@@ -122,7 +99,7 @@ const balanced = """
   """
 
 test "a good round is reported" with scenarios {
-  with_tool(() => {
+  with_sample(() => {
     count = count_with("ok", "ok")
     expect count.exit_code == 0 and count.stderr == ""
     expect count.stdout.starts_with("Counted 2 servers in round ")
@@ -131,19 +108,15 @@ test "a good round is reported" with scenarios {
 }
 
 test "vanished units are reported, with exit code 1" with scenarios {
-  with_tool(() => {
+  with_sample(() => {
     count = count_with("ok", "leak")
     expect count.exit_code == 1 and count.stdout.ends_with("tea          1  vanished at west\n")
   })
 }
 
 test "a report that can't be written gives exit code 4" with scenarios {
-  with_tool(() => {
-    for name in ["east", "west"] {
-      _ = host(name).start_command("{name} slow", program: "scripted")
-    }
-
-    wait(100ms)
+  with_sample(() => {
+    for name in ["east", "west"] { set_delay_at(name, 8s) }
     count = main_host().start_command("fleet", has_piped_output: true)
     count.close_output()
     expect count.wait_for_exit(10s) == 4
@@ -152,9 +125,10 @@ test "a report that can't be written gives exit code 4" with scenarios {
 }
 
 test "servers are asked at the same time" with scenarios {
-  with_tool(() => {
+  with_sample(() => {
+    for name in ["east", "west"] { set_delay_at(name, 8s) }
     began = Clock.monotonic()
-    expect count_with("slow", "slow").exit_code == 0
+    expect count_with("ok", "ok").exit_code == 0
     expect Clock.monotonic() - began < 9s
   })
 }
@@ -162,13 +136,8 @@ test "servers are asked at the same time" with scenarios {
 test "a server has all of the timeout to be reached, and no more" with scenarios {
   (outage, due) =
     each((15s, ""), (45s, no_count(["west is missing: it didn't answer in time"]).stderr))
-  with_tool(() => {
-    for name in ["east", "west"] {
-      _ = host(name).start_command("{name} ok", program: "scripted")
-    }
-
+  with_sample(() => {
     host("west").block_traffic_to(main_host())
-    wait(100ms)
     count = main_host().start_command("fleet --rounds 1 --timeout 40s")
     wait(outage)
     heal_network()
@@ -201,7 +170,7 @@ table Failure    | act: Str         | problem: Str {
 
 test "a spoiled round says what went wrong, and gives no numbers" with scenarios {
   failure = each(Failure.all)
-  with_tool(() => {
+  with_sample(() => {
     expect count_with("ok", failure.act) == no_count([failure.problem])
   })
 }
@@ -209,7 +178,7 @@ test "a spoiled round says what went wrong, and gives no numbers" with scenarios
 // Only west has mugs, and no link has carried any.
 test "choosing products doesn't change what's wrong with a round" with scenarios {
   failure = each(Failure.all)
-  with_tool(() => {
+  with_sample(() => {
     expect count_with("ok", failure.act, options: "--product mug --product absent")
       == no_count([failure.problem])
   })
@@ -218,7 +187,7 @@ test "choosing products doesn't change what's wrong with a round" with scenarios
 // East's piece of the spoiled round is a unit short, so the count would show it if it were kept.
 test "a spoiled round is started again, and nothing of it is kept" with scenarios {
   failure = each(Failure.all.filter(kind => kind is not :down))
-  with_tool(() => {
+  with_sample(() => {
     count = count_with("leak ok", "{failure.act} ok", rounds: 2)
     expect count.exit_code == 0 and count.stdout.cut('\n').1 == balanced
     expect count.stderr == "stockcount: round 1: {failure.problem}\n"
@@ -226,7 +195,7 @@ test "a spoiled round is started again, and nothing of it is kept" with scenario
 }
 
 test "a crash ends a round without waiting for the other servers" with scenarios {
-  with_tool(() => {
+  with_sample(() => {
     began = Clock.monotonic()
     count = count_with("hang ok", "crash ok", rounds: 2)
     expect count.exit_code == 0 and not count.stderr.contains("east")
@@ -235,9 +204,8 @@ test "a crash ends a round without waiting for the other servers" with scenarios
 }
 
 test "each round has a new name, and the last one names every missing server" with scenarios {
-  with_tool(() => {
-    east = host("east").start_command("east hang hang hang hang", program: "scripted")
-    count = count_with("", "stall stall crash", rounds: 3)
+  with_sample(() => {
+    count = count_with("hang", "stall stall crash", rounds: 3)
     expect count.exit_code == 3 and count.stdout == ""
     expect count.stderr.ends_with("""
       stockcount: round 3: east is missing: it didn't answer in time
@@ -245,14 +213,15 @@ test "each round has a new name, and the last one names every missing server" wi
       stockcount: no count was taken
 
       """)
-    names = east.stdout().lines().map(line => "{line}")
+    names = rounds_asked_at("east")
     expect names.size == 3 and Set.of(names).size == 3
   })
 }
 
 // The 11 pauses are of up to 1, 2, 4 and 8 seconds, and then of up to 10.
 test "every round is tried, with pauses that grow to ten seconds at most" with scenarios {
-  with_tool(() => {
+  with_sample(() => {
+    for name in ["east", "west"] { host(name).kill() }
     count = main_host().start_command("fleet --rounds 12")
     var began = Clock.monotonic(), longest = 0s
     expect becomes_true(1s, () => count.stderr().contains("round 1: "))
@@ -270,7 +239,7 @@ test "every round is tried, with pauses that grow to ten seconds at most" with s
 
 test "every missing server is named, but not one that's only waiting for them" with scenarios {
   (west, named) = each(("", ["west is missing: connection refused"]), ("stall", List<Text>()))
-  with_tool(() => {
+  with_sample(() => {
     expect count_with("hang", west)
       == no_count(["east is missing: it didn't answer in time"] + named.map(line => line[..]))
   })
@@ -282,11 +251,11 @@ test "a state of another round or server doesn't get the blame put on a peer" wi
     ("stale", "east is missing: it answered for another round"),
     ("impostor", "east is missing: north answered at its address"),
   )
-  with_tool(() => { expect count_with(east, "stall") == no_count([problem]) })
+  with_sample(() => { expect count_with(east, "stall") == no_count([problem]) })
 }
 
 test "a server that the fleet file leaves out is named" with scenarios {
-  with_tool(() => {
+  with_sample(() => {
     write_file("fleet", `{"east": "east:7000"}`)
     expect count_with("ok", "ok")
       == no_count(["west is missing: it has links to the fleet, but isn't in the fleet file"])
@@ -294,7 +263,7 @@ test "a server that the fleet file leaves out is named" with scenarios {
 }
 
 test "servers that can't be reached are all named" with scenarios {
-  with_tool(() => {
+  with_sample(() => {
     write_file("two", `{"east": "127.0.0.1:1", "west": "127.0.0.1:2"}`)
     expect run_command("two --rounds 1 --timeout 1s")
       == no_count(["east is missing: connection refused", "west is missing: connection refused"])
@@ -307,7 +276,7 @@ test "servers that can't be reached are all named" with scenarios {
 }
 
 test "an empty fleet is refused" with scenarios {
-  with_tool(() => {
+  with_sample(() => {
     write_file("fleet", `{}`)
     refusal = run_command("fleet")
     expect refusal.exit_code == 2 and refusal.stdout == "" and refusal.stderr.contains("no servers")
@@ -315,7 +284,7 @@ test "an empty fleet is refused" with scenarios {
 }
 
 test "a bad fleet file or option is refused" with scenarios {
-  with_tool(() => {
+  with_sample(() => {
     for fleet in ["", `{}`, `{"a": "nowhere"}`, `{"": "a:1"}`, `{"a": "a:1", "a": "b:1"}`] {
       write_file("bad", fleet)
       refusal = run_command("bad")

@@ -1,13 +1,10 @@
 // Runs the real command against a server with one long line, on each side of `--max-reply`.
-import json
-import net
-import streams
-import server/scenarios { CommandResult, host, run_command, wait, write_file }
-import /share/protocol { Reply, Request }
-import ./main
+import server/scenarios { CommandResult, run_command, write_file }
 import ./helpers/samples { sample_pieces }
+import ./helpers/scripted { Answer, lines_of, replies_of, set_answers, set_piece, with_servers }
 
 const mib = 1_048_576
+const round_size = 36  // A round's name is a UUID.
 
 type LineSize = Int where 0 <= it <= 3 * mib
 
@@ -19,61 +16,25 @@ table Ending | line_break: Str {
   hang_up    | ""
 }
 
-// Gives its piece of the sample round, with the line at `padded` filled with spaces to `size`.
-fn play(connection: net.Conn, name: Str, padded: Int, size: LineSize, ending: Ending) {
-  var lines = streams.LineReader.new(1000)
-  if not connection.next_line(edit lines) { return }
-  :start(start) = json.decode<Request>(lines.line())
-
-  piece = copy sample_pieces(start.round)[name]
-  for index, reply in [Reply.state(piece.state)] + piece.logs.values().map(log => Reply.log(log)) {
-    line = json.encode(reply)
-    if index != padded {
-      connection.add("{line}\n")
-      continue
-    }
-
-    connection.add("{line.pad_end(size)}{ending.line_break}")
-    if ending.line_break.is_empty() { break }
-  }
-
-  if ending is not :hang_up { _ = Net.wait_for_close(connection) }
+// West's piece of the sample round, with the line at `padded` filled with spaces to `size`. Line 0
+// is its state, and line 1 is its log.
+fn long_answer(padded: Int, size: LineSize, ending: Ending) -> Answer {
+  replies = replies_of(sample_pieces("ROUND")["west"])
+  line = lines_of([replies[padded]]).trim_end().pad_end(size - (round_size - "ROUND".size))
+  var text = "{lines_of(replies[..padded])}{line}{ending.line_break}"
+  if not ending.line_break.is_empty() { text.add(lines_of(replies[padded + 1..])) }
+  Answer { text, hangs_up: ending is :hang_up }
 }
 
-fn padding_server() -> u8 {
-  words = Env.args()
-  padded = words[1].to_int() else panic("no such line")
-  size = LineSize.of(words[2].to_int() else -1) else panic("no such size")
-  ending = Ending.from_name(words[3]) else panic("no such ending")
-  listener = net.listen("0.0.0.0", 7000) catch e { panic("{e}") }
-  if listener.next_client() is :ok(connection) {
-    play(connection, words[0], padded, size, ending) catch _ {}  // The command may hang up first.
-  }
-
-  0
-}
-
-fn with_tool(scene: fn()) {
-  scenarios.run(
-    main.main,
-    autostart: false,
-    files: [("fleet", `{"east": "east:7000", "west": "west:7000"}`)],
-    other_programs: _ => padding_server(),
-    scene,
-  )
-}
-
-// West's line 0 is its state, and its line 1 is its log.
 fn count_with(max_reply: Int, padded: Int, size: LineSize, ending: Ending) -> CommandResult {
-  _ = host("east").start_command("east 0 0 lf", program: "padding")
-  _ = host("west").start_command("west {padded} {size} {ending.name}", program: "padding")
-  wait(100ms)
+  set_piece(sample_pieces("ROUND")["east"])
+  set_answers("west", [long_answer(padded, size, ending)])
   run_command("fleet --rounds 1 --timeout 1h --max-reply {max_reply}")
 }
 
 test "a line of exactly the limit is read" with scenarios {
   (max_reply, padded, ending) = (each(1, 2), each(0, 1), each(Ending.lf, Ending.cr_lf))
-  with_tool(() => {
+  with_servers(["east", "west"], () => {
     count = count_with(max_reply, padded, max_reply * mib, ending)
     expect count.exit_code == 0 and count.stderr == ""
     expect count.stdout.ends_with("No units appeared or vanished.\n")
@@ -82,7 +43,7 @@ test "a line of exactly the limit is read" with scenarios {
 
 test "a server is named as soon as a line passes the limit, however it ends" with scenarios {
   (max_reply, padded, ending) = (each(1, 2), each(0, 1), each(Ending.all))
-  with_tool(() => {
+  with_servers(["east", "west"], () => {
     began = Clock.monotonic()
     expect count_with(max_reply, padded, max_reply * mib + 1, ending) == CommandResult {
       exit_code: 3,
@@ -96,7 +57,7 @@ test "a server is named as soon as a line passes the limit, however it ends" wit
 }
 
 test "the limit is a whole number from 1 to 100000" with scenarios {
-  with_tool(() => {
+  with_servers([], () => {
     write_file("fleet", `{"east": "127.0.0.1:1"}`)
     for limit in ["1", "100000"] {
       count = run_command("fleet --rounds 1 --timeout 1s --max-reply {limit}")

@@ -1,12 +1,10 @@
 // Runs the real command against drawn fleets, and checks which servers and links it names.
-import io
-import json { Json }
-import net
-import streams
 import tasks
-import server/scenarios { CommandResult, heal_network, host, main_host, run_command, wait }
-import /share/protocol { Flow, LinkLog, Reply, Request, Spoiled, State }
-import ./main
+import server/scenarios {
+  CommandResult, heal_network, host, main_host, run_command, wait, write_file,
+}
+import /share/protocol { Flow, LinkLog, Reply, Spoiled, State }
+import ./helpers/scripted { Answer, fleet_file, lines_of, set_answers, set_delay_at, with_servers }
 
 type Name = east | west | north | south
 
@@ -38,8 +36,6 @@ data Node {
 
 data Plan { nodes: [Node; 4] }
 
-Plan is Json
-
 // Each lag is within the timeout, but a server with both answers after its peers have timed out.
 const timeout = 3s
 const connect_lag = 1s  // TCP tries a lost connection again after this long.
@@ -70,10 +66,10 @@ fn unused_links(peers: [Name]) -> Map<Text, Flow> {
   Map.of(peers, peer => ("{peer.name}", Flow { last: 0, units: Map() }))
 }
 
-fn Plan.replies(self, name: Name, round: Str) -> List<Reply> {
+fn Plan.replies(self, name: Name) -> List<Reply> {
   conduct = @node(name).conduct
   state = Reply.state(State {
-    round: if conduct is :stale { "old" } else { round },
+    round: if conduct is :stale { "old" } else { "ROUND" },
     server: if conduct is :impostor { "staging" } else { name.name },
     stocked: Map(),
     held: Map(),
@@ -83,7 +79,7 @@ fn Plan.replies(self, name: Name, round: Str) -> List<Reply> {
   })
 
   logs = @senders(name).filter(from => not @awaited(name).has(from)).map(from => {
-    Reply.log(LinkLog { round, from: from.name, last_sent: 0, transfers: [] })
+    Reply.log(LinkLog { round: "ROUND", from: from.name, last_sent: 0, transfers: [] })
   })
 
   match conduct {
@@ -95,29 +91,15 @@ fn Plan.replies(self, name: Name, round: Str) -> List<Reply> {
   }
 }
 
-fn Plan.play(self, name: Name, connection: net.Conn) {
-  var lines = streams.LineReader.new(1000)
-  if not connection.next_line(edit lines) { return }
-  :start(start) = json.decode<Request>(lines.line())
+fn Plan.set_up(self, name: Name) {
+  node = @node(name)
+  var text = lines_of(@replies(name))
+  if node.conduct is :long_state | :long_log { text.add(" ".repeat(1_048_577)) }
+  set_answers(name.name, [Answer { text, hangs_up: node.conduct is :hangs_up }])
 
-  if @node(name).is_slow_to_reply { _ = tasks.sleep(reply_lag) }
-  for reply in @replies(name, start.round) { connection.add("{json.encode(reply)}\n") }
-  conduct = @node(name).conduct
-  if conduct is :long_state | :long_log { connection.add(" ".repeat(1_048_577)) }
-  if conduct is not :hangs_up { _ = Net.wait_for_close(connection) }
-}
-
-fn planned_server() -> u8 {
-  name = Name.from_name(Env.args()[0]) else panic("no such server")
-  plan = json.decode<Plan>(io.read("plan")) catch e { panic("{e}") }
-  listener = net.listen("0.0.0.0", 7000) catch e { panic("{e}") }
-  _ = tasks.workers(
-    () => listener.next_client(),
-    connection => {
-      plan.play(name, connection) catch _ {}  // The command may hang up at any time.
-    },
-  )
-  0
+  if node.conduct is :down { host(name.name).kill() }
+  if node.is_slow_to_reply { set_delay_at(name.name, reply_lag) }
+  if node.is_reached_late { host(name.name).block_traffic_to(main_host()) }
 }
 
 // The rest of the model says what the command should print, from the rules in NOTES.md.
@@ -179,35 +161,19 @@ fn lines_of_round(stderr: Str, round: Int) -> List<Text> {
 
 // Starts the servers, takes a count of two rounds, and passes it to `check`.
 fn with_count(plan: Plan, check: fn(CommandResult)) {
-  fleet = json.encode(Map.of(plan.listed(), name => ("{name.name}", "{name.name}:7000")))
-  scenarios.run(
-    main.main,
-    autostart: false,
-    files: [("fleet", fleet)],
-    other_programs: _ => planned_server(),
-    () => {
-      for name in Name.all {
-        machine = host(name.name)
-        machine.write_file("plan", json.encode(plan))
-        if plan.node(name).conduct is not :down {
-          _ = machine.start_command(name.name, program: "planned")
-        }
+  with_servers(Name.all.map(name => name.name), () => {
+    write_file("fleet", fleet_file(plan.listed().map(name => name.name)))
+    for name in Name.all { plan.set_up(name) }
+    (count, _) = tasks.all(
+      () => run_command("fleet --rounds 2 --timeout {timeout} --max-reply 1"),
+      () => {
+        wait(connect_lag / 2)
+        heal_network()
+      },
+    )
 
-        if plan.node(name).is_reached_late { machine.block_traffic_to(main_host()) }
-      }
-
-      wait(100ms)
-      (count, _) = tasks.all(
-        () => run_command("fleet --rounds 2 --timeout {timeout} --max-reply 1"),
-        () => {
-          wait(connect_lag / 2)
-          heal_network()
-        },
-      )
-
-      check(count)
-    },
-  )
+    check(count)
+  })
 }
 
 test "in any fleet, each missing server and stalled link is named, and no other" (plan: Plan)

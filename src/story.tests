@@ -1,12 +1,9 @@
 // Runs the real command on drawn sales in which units go astray, and checks all that it prints.
 // What's due comes from what happened in the sale, and not from balancing the servers' books.
-import io
-import json
-import net
-import streams
-import server/scenarios { host, run_command, wait }
-import /share/protocol { Counts, Flow, LinkLog, Reply, Request, State, Transfer }
-import ./main
+import server/scenarios { run_command }
+import /share/protocol { Counts, Flow, LinkLog, State, Transfer }
+import ./helpers/scripted { set_piece, with_servers }
+import ./snapshot { Piece }
 
 // Both are in the order that the report sorts them.
 type Name = east | north | west
@@ -32,8 +29,6 @@ type Chosen = List<Product> where 1 <= it.size <= 4
 const stock = 100  // Each server starts with this much of each product, so none can run out.
 
 fn each_product(units: Int) -> Counts { Map.of(Product.all, each => ("{each.label}", units)) }
-
-data Piece { state: State, logs: Map<Text, LinkLog> }
 
 // Every server has a link to each, and even one to itself. The fleet is listed out of order.
 fn unused_piece(name: Name) -> Piece {
@@ -100,20 +95,6 @@ fn arrive(edit piece: Piece, from: Name, transfer: Transfer, fate: Fate) {
   }
 }
 
-fn recorded_server() -> u8 {
-  answer_once() catch e { panic("{e}") }
-  0
-}
-
-fn answer_once() {
-  listener = net.listen("0.0.0.0", 7000)
-  :ok(connection) = listener.next_client() else return
-  var lines = streams.LineReader.new(1000)
-  if not connection.next_line(edit lines) { return }
-  :start(start) = json.decode<Request>(lines.line())
-  connection.add(io.read_text("replies").replace("ROUND", start.round))
-}
-
 // The rest says what the command should print, with one space between columns.
 
 fn miscounted_at(events: [Event], server: Name) -> Int {
@@ -176,29 +157,15 @@ fn expect_report_of(steps: [Step], chosen: [Product] = []) {
   )
   due.append(findings)
 
-  fleet = `{"west": "west:7000", "east": "east:7000", "north": "north:7000"}`
-  scenarios.run(
-    main.main,
-    autostart: false,
-    files: [("fleet", fleet)],
-    other_programs: _ => recorded_server(),
-    () => {
-      for piece in pieces_after(steps) {
-        replies = [Reply.state(piece.state)] + piece.logs.values().map(log => Reply.log(log))
-        machine = host(piece.state.server)
-        machine.write_file("replies", replies.map(reply => "{json.encode(reply)}\n").join(""))
-        _ = machine.start_command("", program: "recorded")
-      }
-
-      wait(100ms)
-      options = chosen.map(product => " --product {product.label}").join("")
-      count = run_command("fleet --rounds 1{options}")
-      expect count.stderr == "" and count.exit_code == Int(not findings.is_empty())
-      lines = count.stdout.lines().map(line => line.words().list().join(" "))
-      expect lines[0].starts_with("Counted 3 servers in round ")
-      expect lines[1..] == due
-    },
-  )
+  with_servers(["west", "east", "north"], () => {
+    for piece in pieces_after(steps) { set_piece(piece) }
+    options = chosen.map(product => " --product {product.label}").join("")
+    count = run_command("fleet --rounds 1{options}")
+    expect count.stderr == "" and count.exit_code == Int(not findings.is_empty())
+    lines = count.stdout.lines().map(line => line.words().list().join(" "))
+    expect lines[0].starts_with("Counted 3 servers in round ")
+    expect lines[1..] == due
+  })
 }
 
 test "the report tells what happened in the sale, and nothing else" (steps: Steps) with scenarios {
