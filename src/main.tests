@@ -3,6 +3,7 @@ import server/scenarios {
   CommandResult, becomes_true, heal_network, host, main_host, run_command, wait, write_file,
 }
 import /share/protocol { Flow, Spoiled }
+import ./helpers/command { below_heading, no_count }
 import ./helpers/samples { sample_pieces }
 import ./helpers/scripted {
   Answer, lines_of, replies_of, rounds_asked_at, set_answers, set_delay_at, with_servers,
@@ -83,11 +84,6 @@ fn count_with(east: Str, west: Str, rounds: Int = 1, options: Str = "") -> Comma
   run_command("fleet --rounds {rounds} --max-reply 1 {options}")
 }
 
-fn no_count(problems: [Str]) -> CommandResult {
-  lines = problems.map(problem => "stockcount: round 1: {problem}\n").join("")
-  CommandResult { exit_code: 3, stderr: "{lines}stockcount: no count was taken\n" }
-}
-
 const balanced = """
 
   product  held  sold  in transit  total  stocked
@@ -103,7 +99,7 @@ test "a good round is reported" with scenarios {
     count = count_with("ok", "ok")
     expect count.exit_code == 0 and count.stderr == ""
     expect count.stdout.starts_with("Counted 2 servers in round ")
-    expect count.stdout.cut('\n').1 == balanced
+    expect below_heading(count) == balanced
   })
 }
 
@@ -135,7 +131,7 @@ test "servers are asked at the same time" with scenarios {
 
 test "a server has all of the timeout to be reached, and no more" with scenarios {
   (outage, due) =
-    each((15s, ""), (45s, no_count(["west is missing: it didn't answer in time"]).stderr))
+    each((15s, ""), (45s, no_count(["round 1: west is missing: it didn't answer in time"]).stderr))
   with_sample(() => {
     host("west").block_traffic_to(main_host())
     count = main_host().start_command("fleet --rounds 1 --timeout 40s")
@@ -171,7 +167,7 @@ table Failure    | act: Str         | problem: Str {
 test "a spoiled round says what went wrong, and gives no numbers" with scenarios {
   failure = each(Failure.all)
   with_sample(() => {
-    expect count_with("ok", failure.act) == no_count([failure.problem])
+    expect count_with("ok", failure.act) == no_count(["round 1: {failure.problem}"])
   })
 }
 
@@ -180,7 +176,7 @@ test "choosing products doesn't change what's wrong with a round" with scenarios
   failure = each(Failure.all)
   with_sample(() => {
     expect count_with("ok", failure.act, options: "--product mug --product absent")
-      == no_count([failure.problem])
+      == no_count(["round 1: {failure.problem}"])
   })
 }
 
@@ -189,7 +185,7 @@ test "a spoiled round is started again, and nothing of it is kept" with scenario
   failure = each(Failure.all.filter(kind => kind is not :down))
   with_sample(() => {
     count = count_with("leak ok", "{failure.act} ok", rounds: 2)
-    expect count.exit_code == 0 and count.stdout.cut('\n').1 == balanced
+    expect count.exit_code == 0 and below_heading(count) == balanced
     expect count.stderr == "stockcount: round 1: {failure.problem}\n"
   })
 }
@@ -238,10 +234,12 @@ test "every round is tried, with pauses that grow to ten seconds at most" with s
 }
 
 test "every missing server is named, but not one that's only waiting for them" with scenarios {
-  (west, named) = each(("", ["west is missing: connection refused"]), ("stall", List<Text>()))
+  (west, named) =
+    each(("", ["round 1: west is missing: connection refused"]), ("stall", List<Text>()))
   with_sample(() => {
-    expect count_with("hang", west)
-      == no_count(["east is missing: it didn't answer in time"] + named.map(line => line[..]))
+    expect count_with("hang", west) == no_count(
+      ["round 1: east is missing: it didn't answer in time"] + named.map(line => line[..])
+    )
   })
 }
 
@@ -251,22 +249,27 @@ test "a state of another round or server doesn't get the blame put on a peer" wi
     ("stale", "east is missing: it answered for another round"),
     ("impostor", "east is missing: north answered at its address"),
   )
-  with_sample(() => { expect count_with(east, "stall") == no_count([problem]) })
+  with_sample(() => {
+    expect count_with(east, "stall") == no_count(["round 1: {problem}"])
+  })
 }
 
 test "a server that the fleet file leaves out is named" with scenarios {
   with_sample(() => {
     write_file("fleet", `{"east": "east:7000"}`)
-    expect count_with("ok", "ok")
-      == no_count(["west is missing: it has links to the fleet, but isn't in the fleet file"])
+    expect count_with("ok", "ok") == no_count([
+      "round 1: west is missing: it has links to the fleet, but isn't in the fleet file",
+    ])
   })
 }
 
 test "servers that can't be reached are all named" with scenarios {
   with_sample(() => {
     write_file("two", `{"east": "127.0.0.1:1", "west": "127.0.0.1:2"}`)
-    expect run_command("two --rounds 1 --timeout 1s")
-      == no_count(["east is missing: connection refused", "west is missing: connection refused"])
+    expect run_command("two --rounds 1 --timeout 1s") == no_count([
+      "round 1: east is missing: connection refused",
+      "round 1: west is missing: connection refused",
+    ])
 
     write_file("one", `{"north": "127.0.0.1:1"}`)
     count = run_command("one --rounds 2 --timeout 1s")

@@ -1,5 +1,6 @@
 // Runs the real command against a server with one long line, on each side of `--max-reply`.
 import server/scenarios { CommandResult, run_command, write_file }
+import ./helpers/command { no_count }
 import ./helpers/samples { sample_pieces }
 import ./helpers/scripted { Answer, lines_of, replies_of, set_answers, set_piece, with_servers }
 
@@ -45,12 +46,9 @@ test "a server is named as soon as a line passes the limit, however it ends" wit
   (max_reply, padded, ending) = (each(1, 2), each(0, 1), each(Ending.all))
   with_servers(["east", "west"], () => {
     began = Clock.monotonic()
-    expect count_with(max_reply, padded, max_reply * mib + 1, ending) == CommandResult {
-      exit_code: 3,
-      stderr: "stockcount: round 1: west is missing: "
-        + "its reply is longer than {max_reply} MiB (see --max-reply)\n"
-        + "stockcount: no count was taken\n",
-    }
+    expect count_with(max_reply, padded, max_reply * mib + 1, ending) == no_count([
+      "round 1: west is missing: its reply is longer than {max_reply} MiB (see --max-reply)",
+    ])
 
     expect Clock.monotonic() - began < 10s
   })

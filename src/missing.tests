@@ -4,6 +4,7 @@ import server/scenarios {
   CommandResult, heal_network, host, main_host, run_command, wait, write_file,
 }
 import /share/protocol { Flow, LinkLog, Reply, Spoiled, State }
+import ./helpers/command { stalled }
 import ./helpers/scripted { Answer, fleet_file, lines_of, set_answers, set_delay_at, with_servers }
 
 type Name = east | west | north | south
@@ -116,18 +117,13 @@ fn Plan.missing_lines(self) -> List<Text> {
     .map(name => "{name.name} is missing: {@node(name).conduct.trouble}")
 }
 
-fn stalled(from: Name, to: Name) -> Text {
-  "the link from {from.name} to {to.name} is stalled: "
-    + "either server may have stopped, or the link may be blocked"
-}
-
 fn Plan.stalled_lines(self) -> List<Text> {
   answered = [Name.east, :north, :south, :west].filter(name => {
     @listed().has(name) and not @is_at_fault(name)
   })
 
   answered.flat_map(from => {
-    answered.filter(to => @awaited(to).has(from)).map(to => stalled(from, to))
+    answered.filter(to => @awaited(to).has(from)).map(to => stalled(from.name, to.name))
   })
 }
 
@@ -200,7 +196,7 @@ test "in any fleet, each missing server and stalled link is named, and no other"
 // West waits for east. North has no links, and would be the last to time out.
 test "a wait that shows what is wrong ends an early round at once" with scenarios {
   (is_left_out, line) = each(
-    (false, stalled(:east, :west)),
+    (false, stalled("east", "west")),
     (true, "east is missing: it has links to the fleet, but isn't in the fleet file"),
   )
   alone = Node {

@@ -1,12 +1,14 @@
 // Runs the real command with `--product`, on a fleet that has lost 7 tea and gained 2 teapots.
-import file_details
 import shlex
 import tasks
-import server/scenarios { CommandResult, main_host, read_file, run_command, write_file }
+import server/scenarios { read_file, run_command, write_file }
 import ./audit { Place }
+import ./helpers/command {
+  below_heading, expect_changes, make_link, no_count, regular_check, saved_count,
+}
+import ./helpers/pair { Books, rounds_asked, set_books, with_pair }
+import ./helpers/samples { saved_sample }
 import ./names { show }
-import ./helpers/pair { Books, below_heading, rounds_asked, set_books, with_pair }
-import ./helpers/samples
 import ./saved { SavedCount, Spot }
 
 const east: Books = (100, 77, 20)
@@ -21,8 +23,6 @@ fn with_shop(scene: fn()) {
     scene()
   })
 }
-
-fn saved_in(path: Str) -> SavedCount { saved.decode(read_file(path) else "") }
 
 const only_mug = """
   Showing only: mug
@@ -119,7 +119,7 @@ test "every product is saved, whichever are shown" with scenarios {
     count = run_command("fleet --product mug --save count.json")
     expect count.exit_code == 0 and count.stderr == "" and below_heading(count) == only_mug
 
-    kept = saved_in("count.json")
+    kept = saved_count()
     west = Place.server("west")
     expect kept.servers["west"].held.keys().sorted() == ["mug", "tea", "teapot-large"]
     expect kept.gains.map((spot, gain) => (spot, Int(gain))) == [
@@ -128,7 +128,7 @@ test "every product is saved, whichever are shown" with scenarios {
     ]
 
     expect run_command("fleet --save full.json").exit_code == 1
-    expect SavedCount { ..saved_in("full.json"), round: kept.round, taken: kept.taken } == kept
+    expect SavedCount { ..saved_count("full.json"), round: kept.round, taken: kept.taken } == kept
   })
 }
 
@@ -145,15 +145,10 @@ test "servers that can't be reached are named, whatever is chosen" with scenario
   options = each("--product tea", "--product tea --product 'green tea' --product tea")
   with_pair(() => {
     write_file("fleet", `{"east": "127.0.0.1:1", "west": "127.0.0.1:2"}`)
-    expect run_command("fleet --rounds 1 --timeout 1s {options}") == CommandResult {
-      exit_code: 3,
-      stderr: """
-        stockcount: round 1: east is missing: connection refused
-        stockcount: round 1: west is missing: connection refused
-        stockcount: no count was taken
-
-        """,
-    }
+    expect run_command("fleet --rounds 1 --timeout 1s {options}") == no_count([
+      "round 1: east is missing: connection refused",
+      "round 1: west is missing: connection refused",
+    ])
   })
 }
 
@@ -177,22 +172,17 @@ fn with_saved_shop(scene: fn()) {
   })
 }
 
-const tea_lost = "product  units  what happened\ntea          2  vanished at west"
-const mugs_fell = "product  units  what happened\nmug          5  fewer stocked at west"
-const nothing = "Nothing appeared, vanished or fell."
-
-fn expect_changes(count: CommandResult, table: Str, findings: Int) {
-  expect count.stdout.cut_text("Z:\n\n").1 == "{table}\n\nFindings in all: {findings}\n"
-}
+const tea_lost = "tea          2  vanished at west"
+const mugs_fell = "mug          5  fewer stocked at west"
 
 test "changes, their exit code and the findings in all are the chosen products'" with scenarios {
-  (product, table, findings, exit_code) =
-    each(("tea", tea_lost, 1, 1), ("mug", mugs_fell, 0, 1), ("teapot-large", nothing, 1, 0))
+  (product, rows, findings): (Str, [Str], Int) =
+    each(("tea", [tea_lost], 1), ("mug", [mugs_fell], 0), ("teapot-large", [], 1))
   with_saved_shop(() => {
     set_west(tea: (50, 36, 5), mug: (35, 25, 10))
     count = run_command("fleet --since count.json --product {product}")
-    expect count.exit_code == exit_code and count.stderr == ""
-    expect_changes(count, table, findings)
+    expect count.stderr == ""
+    expect_changes(count, rows, findings)
 
     // The rest of the heading, and the totals, are those of a plain count.
     expect below_heading(count).split_text("\n\n").list()[..2]
@@ -204,15 +194,12 @@ test "a product that's gone has no totals, and still has its changes" with scena
   with_saved_shop(() => {
     set_books(east, (50, 38, 5), :in_transit, [("mug", (40, 30, 10))])
     count = run_command("fleet --since count.json --product teapot-large")
-    expect count.exit_code == 1 and count.stderr == "stockcount: no totals for teapot-large\n"
+    expect count.stderr == "stockcount: no totals for teapot-large\n"
     expect_changes(
       count,
-      """
-        product       units  what happened
-        teapot-large      2  vanished at west
-        teapot-large      9  fewer stocked at west
-        """,
+      ["teapot-large      2  vanished at west", "teapot-large      9  fewer stocked at west"],
       findings: 0,
+      header: "product       units  what happened",
     )
   })
 }
@@ -220,8 +207,8 @@ test "a product that's gone has no totals, and still has its changes" with scena
 test "a saved count is checked whole, and stands in for nobody, whatever is chosen" with scenarios {
   with_pair(() => {
     finding = `{"product":"tea","at":"west","units":-7}`
-    write_file("count.json", samples.saved_sample)
-    write_file("twice.json", samples.saved_sample.replace(finding, "{finding},{finding}"))
+    write_file("count.json", saved_sample)
+    write_file("twice.json", saved_sample.replace(finding, "{finding},{finding}"))
     write_file("down", `{"east": "127.0.0.1:1", "west": "127.0.0.1:2"}`)
     write_file("smaller", `{"east": "127.0.0.1:1"}`)
     for (options, exit_code, problem) in [
@@ -235,8 +222,6 @@ test "a saved count is checked whole, and stands in for nobody, whatever is chos
   })
 }
 
-const both = "fleet --since count.json --save count.json"
-
 test "one file doesn't move past a change that wasn't shown, under any of its names"
     with scenarios {
   (since, save) = each(
@@ -246,24 +231,19 @@ test "one file doesn't move past a change that wasn't shown, under any of its na
     ("count.json", "link.json"),
   )
 
-  (product, table, findings) = each(("tea", tea_lost, 1), ("mug", mugs_fell, 0))
+  (product, row, findings) = each(("tea", tea_lost, 1), ("mug", mugs_fell, 0))
   with_saved_shop(() => {
-    main_host().run_function(() => {
-      file_details.make_symlink("count.json", "link.json") catch e { panic("{e}") }
-    })
-
+    make_link("count.json", "link.json")
     before = read_file("count.json")
     set_west(tea: (50, 36, 5), mug: (35, 25, 10))
     count = run_command("fleet --since {since} --save {save} --product {product}")
-    expect count.exit_code == 4 and read_file("count.json") == before
-    expect_changes(count, table, findings)
+    expect read_file("count.json") == before
+    expect_changes(count, [row], findings, exit_code: 4)
     expect count.stderr
       == "stockcount: the count couldn't be saved in {save}: "
         + "a product that isn't shown has changed, so check without --product\n"
 
-    full = run_command(both)
-    expect full.exit_code == 1
-    expect_changes(full, "{mugs_fell}\ntea          2  vanished at west", findings: 2)
+    expect_changes(run_command(regular_check), [mugs_fell, tea_lost], findings: 2)
   })
 }
 
@@ -271,11 +251,11 @@ test "one file doesn't move past a change that wasn't shown, under any of its na
 test "one file moves when all its changes were shown" with scenarios {
   with_saved_shop(() => {
     set_west(tea: (50, 36, 5), mug: (40, 20, 20))
-    count = run_command("{both} --product tea")
-    expect count.exit_code == 1 and count.stderr == ""
-    expect_changes(count, tea_lost, findings: 1)
-    expect saved_in("count.json").servers["west"].sold["mug"] == 20
-    expect_changes(run_command(both), nothing, findings: 2)
+    count = run_command("{regular_check} --product tea")
+    expect count.stderr == ""
+    expect_changes(count, [tea_lost], findings: 1)
+    expect saved_count().servers["west"].sold["mug"] == 20
+    expect_changes(run_command(regular_check), [], findings: 2)
   })
 }
 
@@ -291,7 +271,7 @@ test "another file is only saved past a change that wasn't shown if it's new" wi
       expect count.exit_code == 4 and read_file("next.json") == before
     } else {
       expect count.exit_code == 0 and count.stderr == ""
-      expect saved_in("next.json").servers["west"].held["tea"] == 36
+      expect saved_count("next.json").servers["west"].held["tea"] == 36
     }
   })
 }
@@ -301,9 +281,9 @@ test "checks of different products at the same time lose no change between them"
     set_west(tea: (50, 36, 5))
     (mug, tea, full) = simulate([], () => {
       tasks.all(
-        () => run_command("{both} --product mug"),
-        () => run_command("{both} --product tea"),
-        () => run_command(both),
+        () => run_command("{regular_check} --product mug"),
+        () => run_command("{regular_check} --product tea"),
+        () => run_command(regular_check),
       )
     })
 
@@ -319,7 +299,7 @@ test "no fault moves the file past a change that wasn't shown" with scenarios {
   with_saved_shop(() => {
     before = read_file("count.json")
     set_west(tea: (50, 36, 5))
-    count = simulate(() => run_command("{both} --product mug --rounds 1 --timeout 1s"))
+    count = simulate(() => run_command("{regular_check} --product mug --rounds 1 --timeout 1s"))
     expect count.exit_code is not 0 | 1 and read_file("count.json") == before
   })
 }

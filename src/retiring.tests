@@ -1,6 +1,6 @@
 // Follows README.md's steps for retiring a server, where east has passed 3 tea to west.
 import server/scenarios { host, read_file, run_command, write_file }
-import ./helpers/west { regular_check }
+import ./helpers/command { regular_check }
 import ./helpers/pair { set_books, with_pair }
 import ./helpers/scripted { Answer, fleet_file, set_answers }
 

@@ -9,6 +9,7 @@ import server/scenarios {
   CommandResult, heal_network, host, main_host, run_command, wait, write_file,
 }
 import /share/protocol
+import ./helpers/command { no_count, stalled }
 import ./main
 import ./region/main as region
 
@@ -168,22 +169,14 @@ test "a round that a power cut spoils is started again" with scenarios {
 test "a server that stays down is named, and the others aren't blamed" with scenarios {
   with_sale(() => {
     host("north").kill()
-    expect run_command("fleet --rounds 1 --timeout 1s") == CommandResult {
-      exit_code: 3,
-      stderr: "stockcount: round 1: north is missing: connection refused\n"
-        + "stockcount: no count was taken\n",
-    }
+    expect run_command("fleet --rounds 1 --timeout 1s")
+      == no_count(["round 1: north is missing: connection refused"])
   })
 }
 
 fn count_only(listed: [Str], rounds: Int = 1) -> CommandResult {
   write_file("fleet", json.encode(Map.of(listed, name => ("{name}", "{name}:7000"))))
   run_command("fleet --rounds {rounds} --timeout 1s")
-}
-
-fn no_count(lines: [Str]) -> CommandResult {
-  problems = lines.map(line => "stockcount: {line}\n").join("")
-  CommandResult { exit_code: 3, stderr: "{problems}stockcount: no count was taken\n" }
 }
 
 const left_out = "is missing: it has links to the fleet, but isn't in the fleet file"
@@ -218,15 +211,10 @@ test "a server that waits for one that's left out still shows who else is" with 
   })
 }
 
-fn stalled(from: Str, to: Str) -> Text {
-  "round 1: the link from {from} to {to} is stalled: "
-    + "either server may have stopped, or the link may be blocked"
-}
-
 test "a blocked link is named, and neither of its ends is called missing" with scenarios {
   with_sale(() => {
     host("east").block_traffic_to(host("west"))
-    expect count_only(["east", "west", "north"]) == no_count([stalled("east", "west")])
+    expect count_only(["east", "west", "north"]) == no_count(["round 1: {stalled("east", "west")}"])
   })
 }
 
@@ -234,8 +222,10 @@ test "a stalled link comes after a missing server, whose own links get no line" 
   with_sale(() => {
     host("north").kill()
     host("east").block_traffic_to(host("west"))
-    expect count_only(["east", "west", "north"])
-      == no_count(["round 1: north is missing: connection refused", stalled("east", "west")])
+    expect count_only(["east", "west", "north"]) == no_count([
+      "round 1: north is missing: connection refused",
+      "round 1: {stalled("east", "west")}",
+    ])
   })
 }
 
@@ -259,7 +249,8 @@ fn count_as_east_dies(rounds: Int, check: fn(CommandResult)) {
 
 test "a server that dies after its whole piece gets nobody called missing" with scenarios {
   count_as_east_dies(1, count => {
-    expect count == no_count([stalled("east", "north"), stalled("east", "west")])
+    expect count
+      == no_count(["round 1: {stalled("east", "north")}", "round 1: {stalled("east", "west")}"])
   })
 }
 
@@ -289,10 +280,10 @@ test "a server that freezes after its state is an end of each stalled link" with
     )
 
     expect count == no_count([
-      stalled("east", "north"),
-      stalled("north", "east"),
-      stalled("north", "west"),
-      stalled("west", "north"),
+      "round 1: {stalled("east", "north")}",
+      "round 1: {stalled("north", "east")}",
+      "round 1: {stalled("north", "west")}",
+      "round 1: {stalled("west", "north")}",
     ])
   })
 }
@@ -506,8 +497,10 @@ test "a count survives a disk error or a lost message along with a crash" with s
 
     // The plain run shows that the crash comes during the count.
     if not is_varied {
-      expect count
-        == no_count([stalled("west", "east"), "round 2: west is missing: connection refused"])
+      expect count == no_count([
+        "round 1: {stalled("west", "east")}",
+        "round 2: west is missing: connection refused",
+      ])
     }
 
     host("west").start()

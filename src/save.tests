@@ -1,11 +1,9 @@
 // Runs the real command with `--save`.
 import json
 import server/scenarios { host, read_file, run_command, start_command, wait, write_file }
-import ./helpers/pair { below_heading, rounds_asked, run_unread, set_delay, with_pair }
+import ./helpers/command { below_heading, run_unread, saved_count, saved_text }
+import ./helpers/pair { rounds_asked, set_delay, with_pair }
 import ./helpers/samples { saved_sample }
-import ./saved
-
-fn saved_text() -> Text { read_file("count.json") else panic("nothing was saved") }
 
 test "a saved count is reported as a plain one is, and has its figures and findings"
     with scenarios {
@@ -18,7 +16,7 @@ test "a saved count is reported as a plain one is, and has its figures and findi
     expect below_heading(count) == below_heading(plain)
 
     round = copy rounds_asked()[1]
-    taken = saved.decode(saved_text()).taken
+    taken = saved_count().taken
     due = saved_sample.replace(`"R"`, json.quote(round)).replace("2027-01-09T10:00:00Z", "{taken}")
     expect count.stdout.starts_with("Counted 2 servers in round {round}.\n")
     expect json.sort_keys(saved_text()) == json.sort_keys(due)
@@ -35,7 +33,7 @@ test "the saved round and time are those at which the accepted round began" with
     set_delay(10s)
     expect count.wait_for_exit(1m) == 1
 
-    kept = saved.decode(saved_text())
+    kept = saved_count()
     expect kept.round == rounds_asked()[1]
     expect began + 19s < kept.taken.moment() <= began + 21s + 100ms
   })

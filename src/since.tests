@@ -1,11 +1,10 @@
 // Runs the real command with `--since`, against a count in which west has lost 7 tea.
 import server/scenarios { CommandResult, host, read_file, run_command, write_file }
 import ./audit { Place }
-import ./helpers/pair { Books, Fate, below_heading, rounds_asked, run_unread, set_books, with_pair }
+import ./helpers/command { below_heading, expect_changes, regular_check, run_unread, saved_count }
+import ./helpers/pair { Books, Fate, rounds_asked, set_books, with_pair }
 import ./helpers/samples { saved_sample }
 import ./saved { Spot }
-
-const both = "fleet --since count.json --save count.json"
 
 fn with_saved_count(scene: fn()) {
   with_pair(() => {
@@ -19,18 +18,6 @@ fn count_since(east: Books, west: Books, fate: Fate) -> CommandResult {
   count = run_command("fleet --since count.json")
   expect count.stderr == "" and read_file("count.json") == saved_sample
   count
-}
-
-// Checks the exit code, and all that follows the "Since" line.
-fn expect_rows(count: CommandResult, rows: [Str], findings: Int) {
-  table = if rows.is_empty() {
-    "Nothing appeared, vanished or fell."
-  } else {
-    "product  units  what happened\n{rows.join("\n")}"
-  }
-
-  expect count.stdout.cut_text("Z:\n\n").1 == "{table}\n\nFindings in all: {findings}\n"
-  expect count.exit_code == Int(not rows.is_empty())
 }
 
 test "an old loss raises no alarm" with scenarios {
@@ -56,20 +43,20 @@ test "an old loss raises no alarm" with scenarios {
 test "only the new part of a loss is reported" with scenarios {
   with_saved_count(() => {
     count = count_since((100, 77, 20), (50, 35, 9), :arrived)
-    expect_rows(count, ["tea          2  vanished at west"], findings: 1)
+    expect_changes(count, ["tea          2  vanished at west"], findings: 1)
   })
 }
 
 test "a loss that's made good has appeared" with scenarios {
   with_saved_count(() => {
     count = count_since((100, 77, 20), (50, 44, 9), :arrived)
-    expect_rows(count, ["tea          7  appeared at west"], findings: 0)
+    expect_changes(count, ["tea          7  appeared at west"], findings: 0)
   })
 }
 
 test "changes at a server and on a link don't cancel out" with scenarios {
   with_saved_count(() => {
-    expect_rows(
+    expect_changes(
       count_since((100, 80, 20), (50, 34, 9), :lost),
       ["tea          3  appeared at east", "tea          3  vanished on the way from east to west"],
       findings: 3,
@@ -79,7 +66,7 @@ test "changes at a server and on a link don't cancel out" with scenarios {
 
 test "figures that fell are reported, though the books balance" with scenarios {
   with_saved_count(() => {
-    expect_rows(
+    expect_changes(
       count_since((90, 75, 12), (50, 37, 9), :arrived),
       ["tea          8  fewer sold at east", "tea         10  fewer stocked at east"],
       findings: 1,
@@ -91,7 +78,7 @@ test "a product that's gone has fallen to zero, and isn't in today's totals" wit
   with_pair(() => {
     write_file("count.json", saved_sample.replace(`{"tea":50}`, `{"tea":50,"mug":500}`))
     count = run_command("fleet --since count.json")
-    expect_rows(count, ["mug        500  fewer stocked at west"], findings: 1)
+    expect_changes(count, ["mug        500  fewer stocked at west"], findings: 1)
     expect below_heading(count).cut_text("Since").0
       == below_heading(run_command("fleet")).cut_text("product  units").0
   })
@@ -105,7 +92,7 @@ test "a new server had zeros" with scenarios {
         .replace("west", "east")
         .replace(`"east":{"stocked":{"tea":100},"held":{"tea":77},"sold":{"tea":20}},`, ""),
     )
-    expect_rows(
+    expect_changes(
       run_command("fleet --since count.json"),
       ["tea          7  appeared at east", "tea          7  vanished at west"],
       findings: 1,
@@ -119,13 +106,13 @@ test "one file moves past a change when that has been reported, and only then" w
     first = read_file("count.json")
     set_books((100, 77, 20), (50, 35, 9), :arrived)
 
-    expect run_unread(both).exit_code == 4 and read_file("count.json") == first
+    expect run_unread(regular_check).exit_code == 4 and read_file("count.json") == first
 
-    expect_rows(run_command(both), ["tea          2  vanished at west"], findings: 1)
-    gains = saved.decode(read_file("count.json") else "").gains
+    expect_changes(run_command(regular_check), ["tea          2  vanished at west"], findings: 1)
+    gains = saved_count().gains
     expect gains.size == 1 and gains[Spot { product: "tea", place: Place.server("west") }] == -9
 
-    expect_rows(run_command(both), [], findings: 1)
+    expect_changes(run_command(regular_check), [], findings: 1)
   })
 }
 
@@ -133,16 +120,16 @@ test "the two options may name different files" with scenarios {
   with_saved_count(() => {
     set_books((100, 77, 20), (50, 35, 9), :arrived)
     count = run_command("fleet --since count.json --save next.json")
-    expect_rows(count, ["tea          2  vanished at west"], findings: 1)
+    expect_changes(count, ["tea          2  vanished at west"], findings: 1)
     expect read_file("count.json") == saved_sample
-    expect_rows(run_command("fleet --since next.json"), [], findings: 1)
+    expect_changes(run_command("fleet --since next.json"), [], findings: 1)
   })
 }
 
 test "a saved count doesn't stand in for a missing server" with scenarios {
   with_saved_count(() => {
     host("west").kill()
-    count = run_command("{both} --rounds 1 --timeout 1s")
+    count = run_command("{regular_check} --rounds 1 --timeout 1s")
     expect count.exit_code == 3 and count.stdout == "" and count.stderr.contains("west is missing")
     expect read_file("count.json") == saved_sample
 
@@ -176,7 +163,7 @@ test "each saved server that the fleet file leaves out is named" with scenarios 
       "stockcount: count.json has {name}, which isn't in the fleet file, so its stock can't be compared\n"
     })
 
-    expect run_command(both) == CommandResult { exit_code: 2, stderr: lines.join("") }
+    expect run_command(regular_check) == CommandResult { exit_code: 2, stderr: lines.join("") }
     expect rounds_asked().is_empty() and read_file("count.json") == saved_sample
   })
 }

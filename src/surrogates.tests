@@ -1,6 +1,7 @@
 // Half a surrogate pair is no character, so a name that has one can't be told from others.
 import server/scenarios { read_file, run_command, write_file }
-import ./helpers/west { regular_check, set_figures, set_replies, times_asked, with_west }
+import ./helpers/command { regular_check }
+import ./helpers/west { set_figures, set_replies, times_asked, with_west }
 
 test "a reply with half a surrogate pair is refused" with scenarios {
   with_west(() => {

@@ -1,14 +1,12 @@
 // Checks that a count of only some products never moves a saved count past what it didn't show.
-import server/scenarios { read_file, run_command, start_command, wait, write_file }
-import ./helpers/west { make_link, regular_check, remove_link, set_figures, with_west }
+import server/scenarios { run_command, start_command, wait, write_file }
+import ./helpers/command { make_link, regular_check, remove_link, saved_count, saved_text }
 import ./helpers/scripted { set_delay_at }
-import ./saved
+import ./helpers/west { set_figures, with_west }
 
 const loss = "tea          7  vanished at west\n"
 
 fn lose_tea() { set_figures(held: `{"tea":43,"mug":10}`) }
-
-fn saved_text() -> Text { read_file("count.json") else panic("nothing was saved") }
 
 fn expect_loss_is_heard() {
   check = run_command(regular_check)
@@ -56,7 +54,7 @@ test "a loss doesn't stop a save that shows it, or that makes a new file" with s
     lose_tea()
     count = run_command("fleet --save {file} {options}")
     expect count.exit_code == exit_code and count.stderr == ""
-    expect saved.decode(read_file(file) else "").servers["west"].held["tea"] == 43
+    expect saved_count(file).servers["west"].held["tea"] == 43
   })
 }
 
@@ -64,7 +62,7 @@ test "a sale of a product that isn't shown doesn't stop a save" with scenarios {
   with_west(() => {
     set_figures(held: `{"tea":46,"mug":10}`, sold: `{"tea":4}`)
     expect run_command("fleet --save count.json --product mug").exit_code == 0
-    expect saved.decode(saved_text()).servers["west"].sold["tea"] == 4
+    expect saved_count().servers["west"].sold["tea"] == 4
   })
 }
 
@@ -83,7 +81,7 @@ test "a saved server that today's count lacks is named, and stops only a save wi
     expect saved_text() == before
 
     expect run_command("fleet --save count.json").exit_code == 0
-    expect saved.decode(saved_text()).servers.keys() == ["west"]
+    expect saved_count().servers.keys() == ["west"]
   })
 }
 
@@ -104,7 +102,7 @@ type Books = (Figure, Figure, Figure)  // A product's stocked, held and sold uni
 type Product = tea | mug
 type Since = nothing | same_file | newer_file
 
-fn set_books(tea: Books, mug: Books) {
+fn set_tea_and_mug(tea: Books, mug: Books) {
   set_figures(
     stocked: "\{\"tea\":{tea.0},\"mug\":{mug.0}}",
     held: "\{\"tea\":{tea.1},\"mug\":{mug.1}}",
@@ -119,11 +117,11 @@ test "a file is left alone exactly when --since on it has a row that --product w
   since: Since,
 ) with scenarios {
   with_west(() => {
-    set_books(was.0, was.1)
+    set_tea_and_mug(was.0, was.1)
     expect run_command("fleet --save count.json").exit_code <= 1
     before = saved_text()
 
-    set_books(now.0, now.1)
+    set_tea_and_mug(now.0, now.1)
     full = run_command("fleet --since count.json --save newer.json")
     rows = (full.stdout.cut_text("what happened\n").1 else "").cut_text("\n\n").0.lines()
     has_hidden_row = rows.any(row => not row.starts_with(shown.name))

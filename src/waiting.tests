@@ -4,8 +4,9 @@ import server/scenarios {
   HostProcess, main_host, read_file, remove_file, run_command, set_disk_fault, start_command, wait,
   write_file,
 }
-import ./helpers/west { regular_check, set_figures, times_asked, with_west }
+import ./helpers/command { regular_check }
 import ./helpers/scripted { set_delay_at }
+import ./helpers/west { set_figures, times_asked, with_west }
 
 const gave_up = "stockcount: another run has count.json, so no count was taken (see --wait)\n"
 

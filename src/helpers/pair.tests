@@ -1,5 +1,4 @@
 // A fleet of east and west, whose books a test sets.
-import server/scenarios { CommandResult }
 import /share/protocol { Flow, LinkLog, State, Transfer }
 import ../snapshot { Piece }
 import ./samples { tea }
@@ -66,14 +65,3 @@ pub fn with_pair(scene: fn()) {
     scene()
   })
 }
-
-// Nobody reads this run's standard output.
-pub fn run_unread(arguments: Str) -> CommandResult {
-  process = scenarios.start_command(arguments, has_piped_output: true)
-  process.close_output()
-  exit_code = process.wait_for_exit(10s) else panic("it's still running")
-  CommandResult { exit_code, stderr: process.stderr() }
-}
-
-// The report without its first line, which names the round.
-pub fn below_heading(count: CommandResult) -> Text { count.stdout.cut('\n').1 else "" }
