@@ -1,6 +1,8 @@
 // Checks that the message for a refused reply or saved count says what to mend.
 import json
-import server/scenarios { read_file, run_command, write_file }
+import server/scenarios { CommandResult, read_file, run_command, write_file }
+import ./helpers/command { regular_check }
+import ./helpers/samples { saved_sample }
 import ./helpers/west { set_figures, set_replies, with_west }
 import ./names { show }
 
@@ -42,6 +44,27 @@ test "a null in a saved count is refused, with what to write for nothing" with s
       count.replace(`"in_transit":{}`, `"in_transit":null`),
       `"in_transit": is null, so write {} if it's empty`,
     )
+  })
+}
+
+test "what no count could have is named, in a file that's read or replaced" with scenarios {
+  (good, bad, reason) = each(
+    (`{"tea":3}`, `{"green tea ":-3}`, `"in_transit" of "green tea ": must be at least 0`),
+    (
+      `"at":"west","units":-7`,
+      `"from":"east","to":"west","units":85070591730234615865843651857942052864`,
+      `"units" of tea in "findings" from east to west: `
+        + "no count has 85070591730234615865843651857942052864 units",
+    ),
+    (`"sold":{"tea":5}`, `"sold":null`, `"sold" at west: is null, so write {} if it's empty`),
+    ("10:00:00Z", "11:00:00+01:00", `"taken" isn't a time in UTC, to the second`),
+  )
+  with_west(() => {
+    expect_refused_count(saved_sample.replace(good, bad), reason)
+    expect run_command(regular_check) == CommandResult {
+      exit_code: 2,
+      stderr: "stockcount: count.json isn't a saved count, so it won't be replaced: {reason}\n",
+    }
   })
 }
 

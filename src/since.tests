@@ -1,7 +1,9 @@
 // Runs the real command with `--since`, against a count in which west has lost 7 tea.
 import server/scenarios { CommandResult, host, read_file, run_command, write_file }
 import ./audit { Place }
-import ./helpers/command { below_heading, expect_changes, regular_check, run_unread, saved_count }
+import ./helpers/command {
+  below_heading, expect_changes, no_count, regular_check, run_unread, saved_count,
+}
 import ./helpers/pair { Books, Fate, rounds_asked, set_books, with_pair }
 import ./helpers/samples { saved_sample }
 import ./saved { Spot }
@@ -152,6 +154,23 @@ test "a file that's absent, unreadable or not a saved count is refused" with sce
     expect refusal.exit_code == 2 and refusal.stdout == "" and rounds_asked().is_empty()
     expect refusal.stderr.starts_with("stockcount: {path} ")
     expect read_file("absent") is none and read_file("next.json") is none
+  })
+}
+
+test "the widest finding, a finding of nothing and an unknown field aren't refused" with scenarios {
+  findings = `{"product":"tea","from":"east","to":"west",`
+    + `"units":-85070591730234615865843651857942052863},{"product":"mug","at":"west","units":0}`
+  with_pair(() => {
+    write_file(
+      "count.json",
+      saved_sample.replace(
+        `{"product":"tea","at":"west","units":-7}]`,
+        findings + `],"note":"checked"`,
+      ),
+    )
+    host("west").kill()
+    expect run_command("{regular_check} --rounds 1 --timeout 1s")
+      == no_count(["round 1: west is missing: connection refused"])
   })
 }
 
