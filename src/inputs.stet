@@ -5,41 +5,35 @@ import settings
 import /share/fleet { Server }
 import ./names { show }
 import ./options { Options, Wait }
-import ./outcome { Exit, say }
 import ./save_file { InUse, SaveFile }
 import ./saved { NotACount, SavedCount }
 import ./selection { Selection }
 
-pub fn read_fleet() -> List<Server> {
-  fleet.servers_of(settings.load(() => {
-    settings.read_json<fleet.Addresses>(cli.given<Options>().fleet.path())
-  }))
-}
-
-// The count can't begin, because of a file that an option names.
-pub data Refusal { problems: List<Text>, exit: Exit = :bad_input }
+// The count can't begin, because a file is wrong.
+pub data Refusal { problems: List<Text> }
 
 fn refusal(file: cli.File, problems: [Text]) -> Refusal {
   Refusal { problems: problems.map(problem => "{show(file.text())} {problem}") }
 }
 
-pub fn refuse(refused: Refusal) -> Exit {
-  for problem in refused.problems { say(problem) }
-  refused.exit
+pub fn open_to_save(file: cli.File, selection: Selection, wait: Wait) -> SaveFile
+    fails Refusal | InUse {
+  save_file.open(file, selection, wait) catch e {
+    match e {
+      io.Error(failure) =>
+        fail refusal(file, ["can't be checked before it's replaced: {failure.reason}"])
+      NotACount(not_one) =>
+        fail refusal(file, ["isn't a saved count, so it won't be replaced: {not_one.reason}"])
+      InUse(in_use) => fail in_use
+    }
+  }
 }
 
-pub fn open_to_save(file: cli.File, selection: Selection, wait: Wait) -> SaveFile fails Refusal {
-  save_file.open(file.path(), selection, wait) catch e {
-    fail match e {
-      io.Error(failure) =>
-        refusal(file, ["can't be checked before it's replaced: {failure.reason}"])
-      NotACount(not_one) =>
-        refusal(file, ["isn't a saved count, so it won't be replaced: {not_one.reason}"])
-      InUse(_) => Refusal {
-        problems: ["another run has {show(file.text())}, so no count was taken (see --wait)"],
-        exit: :no_count,
-      }
-    }
+pub fn read_fleet() -> List<Server> fails Refusal {
+  fleet.servers_of(settings.load(() => {
+    settings.read_json<fleet.Addresses>(cli.given<Options>().fleet.path())
+  })) catch e {
+    fail Refusal { problems: ["{e}"] }
   }
 }
 

@@ -4,7 +4,7 @@ import json
 import /share/exact_json
 import ./audit { Audit }
 import ./changes { Hidden, hides_nothing }
-import ./inputs { open_to_save, read_earlier, read_fleet, refuse }
+import ./inputs { Refusal, open_to_save, read_earlier, read_fleet }
 import ./names { show }
 import ./options { Options, selection_of }
 import ./outcome { Exit, say }
@@ -14,8 +14,18 @@ import ./save_file { InUse, SaveFile }
 import ./saved { SavedCount }
 import ./session { Limits }
 
+fn refuse(refusal: Refusal) -> Exit {
+  for problem in refusal.problems { say(problem) }
+  :bad_input
+}
+
+fn give_up(in_use: InUse) -> Exit {
+  say("another run has {show(in_use.name.text())}, so no count was taken (see --wait)")
+  :no_count
+}
+
 fn not_saved(file: SaveFile, reason: Str) -> Exit {
-  say("the count couldn't be saved in {show(file.path.display())}: {reason}")
+  say("the count couldn't be saved in {show(file.name.path().display())}: {reason}")
   :output_lost
 }
 
@@ -61,7 +71,7 @@ fn run(options: Options) -> Exit {
   claim before print_count(_, _, selection) { identical(selection, selection_of(options)) }
   claim before print_changes(_, _, _, selection) { identical(selection, selection_of(options)) }
 
-  claim if save_file.open failed InUse {} {
+  claim if save_file.open failed InUse { .. } {
     result.code == 3
       and take_snapshot never called
       and io.write_stdout never called
@@ -114,13 +124,13 @@ fn run(options: Options) -> Exit {
   // This waits for our turn, so it has to come before `--since` is read. It's also before the fleet
   // file, which the runtime won't read if `--save` names it.
   target = options.save.map(file => open_to_save(file, selection, options.wait)) catch e {
-    return refuse(e)
+    return match e {
+      Refusal(refusal) => refuse(refusal)
+      InUse(in_use) => give_up(in_use)
+    }
   }
 
-  servers = read_fleet() catch e {
-    say("{e}")
-    return :bad_input
-  }
+  servers = read_fleet() catch e { return refuse(e) }
 
   earlier = options.since.map(file => read_earlier(file, servers)) catch e { return refuse(e) }
 
@@ -146,10 +156,10 @@ fn run(options: Options) -> Exit {
     }
 
     file.replace(today) catch e {
-      return not_saved(
-        file,
-        if e.reason is :busy { "another run has it (see --wait)" } else { "{e.reason}" },
-      )
+      return not_saved(file, match e {
+        InUse(_) => "another run has it (see --wait)"
+        io.Error(failure) => "{failure.reason}"
+      })
     }
   }
 

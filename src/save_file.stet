@@ -1,4 +1,5 @@
 // The file that `--save` names.
+import cli
 import file_changes
 import io
 import tasks
@@ -7,7 +8,7 @@ import ./selection { Selection }
 
 // Only `open` makes one, so a file that isn't a saved count is never replaced.
 pub type SaveFile {
-  pub readonly path: Path,
+  pub readonly name: cli.File,
   pub readonly count: SavedCount?,  // What a save would replace, if only some products are shown.
   seen: file_changes.Snapshot,
   turn: Turn,
@@ -19,11 +20,11 @@ pub type SaveFile {
 type Turn = no_file | held(io.File) | refused(io.Error)
 
 // Another run had the file for all of the time that this one may wait.
-pub data InUse {}
+pub data InUse { name: cli.File }
 
 // Waits for any other run that's saving to this file. Otherwise two runs could compare with the
 // same saved count, and one would report a change that the file had already moved past.
-pub fn open(path: Path, selection: Selection, wait: Duration) -> SaveFile
+pub fn open(name: cli.File, selection: Selection, wait: Duration) -> SaveFile
     fails io.Error | NotACount | InUse {
   // What may be replaced has been read as a saved count.
   claim if succeeds and result.seen.bytes is some(bytes) { saved.decode(bytes) returned _ }
@@ -33,12 +34,15 @@ pub fn open(path: Path, selection: Selection, wait: Duration) -> SaveFile
     }
   }
 
+  path = name.path()
   deadline = Clock.monotonic() + wait
-  if io.stat(path) is none { wait_for_save(path, deadline) }
+
+  // A first count may be making the file. Its count is then the one to compare with and replace.
+  if io.stat(path) is none { wait_for_save(name, deadline) }
   stat = io.stat(path) else {
     nothing = file_changes.Snapshot { bytes: none }
     return SaveFile {
-      path,
+      name,
       count: none,
       seen: nothing,
       turn: :no_file,
@@ -49,8 +53,11 @@ pub fn open(path: Path, selection: Selection, wait: Duration) -> SaveFile
   // Reading a pipe or a terminal could wait for ever.
   if stat.kind is not :file { fail NotACount { reason: "it isn't a regular file" } }
 
-  turn = Turn.held(lock(path, deadline)) catch io.Error(e) { Turn.refused(e) }
-  if turn is :held(_) { wait_for_save(path, deadline) }
+  turn = Turn.held(lock(name, deadline)) catch io.Error(e) { Turn.refused(e) }
+
+  // A first count that began before the file was made has no lock on it, and may be stuck in its
+  // save. Without this, a run would only find that out after it had counted and printed.
+  if turn is :held(_) { wait_for_save(name, deadline) }
   wait_left = time_to(deadline)
 
   seen = file_changes.snapshot(path)
@@ -58,7 +65,7 @@ pub fn open(path: Path, selection: Selection, wait: Duration) -> SaveFile
 
   // It may be large, and a full report has no use for it.
   SaveFile {
-    path,
+    name,
     count: if selection.names.is_empty() { none } else { count },
     seen,
     turn,
@@ -69,13 +76,14 @@ pub fn open(path: Path, selection: Selection, wait: Duration) -> SaveFile
 fn time_to(deadline: MonotonicTime) -> Duration { max(deadline - Clock.monotonic(), 0s) }
 
 // The run that we waited for may have put a new file at this name, with a lock of its own.
-fn lock(path: Path, deadline: MonotonicTime) -> io.File fails io.Error | InUse {
+fn lock(name: cli.File, deadline: MonotonicTime) -> io.File fails io.Error | InUse {
+  path = name.path()
   loop {
     file = io.open_to_write(path, create: false, durable: false)
 
     // Unlike `lock(wait)`, this says on standard error what a long wait is for.
     tasks.limit_waits(time_to(deadline), () => file.lock()) catch e {
-      if e.reason is :busy | :canceled { fail InUse {} }
+      if e.reason is :busy | :canceled { fail InUse { name } }
       fail e
     }
 
@@ -83,28 +91,34 @@ fn lock(path: Path, deadline: MonotonicTime) -> io.File fails io.Error | InUse {
   }
 }
 
-// A first count has no file to lock, so all that it holds while it saves is the turn that
-// `io.update` takes. This waits for that turn, and reads and changes nothing. Any other trouble is
-// left for the save to report.
-fn wait_for_save(path: Path, deadline: MonotonicTime) fails InUse {
+// Each save holds the turn that `io.update` takes, whether or not there's a file to lock. This
+// waits for that turn, and reads and changes nothing. Any other trouble is left for the save to
+// report.
+fn wait_for_save(name: cli.File, deadline: MonotonicTime) fails InUse {
   claim io.update never returned _
 
+  path = name.path()
   io.update(
     path,
     max_bytes: 0,
     wait: time_to(deadline),
     _ => fail io.error(path, :canceled),
   ) catch e {
-    if e.reason is :busy { fail InUse {} }
+    if e.reason is :busy { fail InUse { name } }
   }
 }
 
-// Fails if something else has made or changed the file since it was opened, and with `busy` if a
+// Fails if something else has made or changed the file since it was opened, and with InUse if a
 // first count has been saving for all that's left of the wait.
-pub fn SaveFile.replace(self, count: SavedCount) fails io.Error {
-  if @turn is :refused(e) { fail e }
-  io.update(@path, wait: @wait_left, bytes => {
-    if bytes != @seen.bytes { fail io.error(@path, :changed) }
-    saved.encode(count).into_bytes()
-  })
+pub fn SaveFile.replace(self, count: SavedCount) fails io.Error | InUse {
+  path = @name.path()
+  {
+    if @turn is :refused(e) { fail e }
+    io.update(path, wait: @wait_left, bytes => {
+      if bytes != @seen.bytes { fail io.error(path, :changed) }
+      saved.encode(count).into_bytes()
+    })
+  } catch io.Error { reason: :busy, .. } {
+    fail InUse { name: @name }
+  }
 }

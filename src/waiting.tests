@@ -1,8 +1,9 @@
 // Checks that no other run can hold up a run that saves for longer than `--wait`.
 import io
+import tasks
 import server/scenarios {
-  HostProcess, main_host, read_file, remove_file, run_command, set_disk_fault, start_command, wait,
-  write_file,
+  CommandResult, HostProcess, main_host, read_file, remove_file, run_command, set_disk_fault,
+  start_command, wait, write_file,
 }
 import ./helpers/command { regular_check }
 import ./helpers/scripted { set_delay_at }
@@ -123,6 +124,22 @@ test "a first count doesn't wait for ever for one that's suspended after it bega
     if exit_code == 4 and before is none {
       expect slow.stderr().contains("in count.json: another run has it")
     }
+  })
+}
+
+// The update plays a first count that began before the file was made, and so has no lock on it.
+test "a check gives up before it asks, behind a save that has no lock on the file" with scenarios {
+  with_west(() => {
+    set_disk_fault(:slow(10s))
+    (_, check) = tasks.all(
+      () => main_host().run_function(() => io.update("count.json", _ => copy "slow".bytes)),
+      () => {
+        wait(100ms)
+        run_command("{regular_check} --wait 1s")
+      },
+    )
+
+    expect check == CommandResult { exit_code: 3, stderr: gave_up } and times_asked() == 1
   })
 }
 
