@@ -5,8 +5,9 @@ import settings
 import /share/fleet { Server }
 import ./names { show }
 import ./options { Options, Wait }
-import ./save_file { InUse, SaveFile }
+import ./save_file { InUse }
 import ./saved { NotACount, SavedCount }
+import ./saving { Target }
 import ./selection { Selection }
 
 // The count can't begin, because a file is wrong.
@@ -16,9 +17,9 @@ fn refusal(file: cli.File, problems: [Text]) -> Refusal {
   Refusal { problems: problems.map(problem => "{show(file.text())} {problem}") }
 }
 
-pub fn open_to_save(file: cli.File, selection: Selection, wait: Wait) -> SaveFile
+pub fn open_to_save(file: cli.File, selection: Selection, wait: Wait) -> Target
     fails Refusal | InUse {
-  save_file.open(file, selection, wait) catch e {
+  saving.open(file, selection, wait) catch e {
     match e {
       io.Error(failure) =>
         fail refusal(file, ["can't be checked before it's replaced: {failure.reason}"])

@@ -3,7 +3,7 @@ import io
 import json
 import /share/exact_json
 import ./audit { Audit }
-import ./changes { Hidden, hides_nothing }
+import ./changes { hides_nothing }
 import ./inputs { Refusal, open_to_save, read_earlier, read_fleet }
 import ./names { show }
 import ./options { Options, selection_of }
@@ -12,6 +12,7 @@ import ./printing { print_changes, print_count }
 import ./retries { Taken, take_snapshot }
 import ./save_file { InUse, SaveFile }
 import ./saved { SavedCount }
+import ./saving { Target }
 import ./session { Limits }
 
 fn refuse(refusal: Refusal) -> Exit {
@@ -22,19 +23,6 @@ fn refuse(refusal: Refusal) -> Exit {
 fn give_up(in_use: InUse) -> Exit {
   say("another run has {show(in_use.name.text())}, so no count was taken (see --wait)")
   :no_count
-}
-
-fn not_saved(file: SaveFile, reason: Str) -> Exit {
-  say("the count couldn't be saved in {show(file.name.path().display())}: {reason}")
-  :output_lost
-}
-
-fn describe(hidden: Hidden) -> Text {
-  match hidden {
-    :servers(gone) =>
-      "it has {gone.map(show).join(", ")}, which today's count lacks, so save without --product"
-    :change => "a product that isn't shown has changed, so check without --product"
-  }
 }
 
 fn run(options: Options) -> Exit {
@@ -96,19 +84,21 @@ fn run(options: Options) -> Exit {
   }
 
   // The count that's replaced never has a change or a server that the report couldn't show.
-  claim before save_file.open(_, selection, wait) {
+  claim before saving.open(_, selection, wait) {
     identical(selection, selection_of(options)) and wait == options.wait
   }
 
-  claim before SaveFile.replace(file, today) {
-    if file.count is some(replaced) { hides_nothing(replaced, today, selection_of(options)) }
+  claim before SaveFile.replace(_, today) {
+    every save_file.open returned opened {
+      if opened.count is some(replaced) { hides_nothing(replaced, today, selection_of(options)) }
+    }
   }
 
   // Only that can hold it back.
   claim before changes.hidden(replaced, today, selection) {
     identical(selection, selection_of(options))
-      and any open_to_save returned file {
-        file.count is some(count) and identical(count, replaced)
+      and any save_file.open returned opened {
+        opened.count is some(count) and identical(count, replaced)
       }
       and last take_snapshot returned some(taken)
       and today.is_of(taken.snapshot)
@@ -151,15 +141,9 @@ fn run(options: Options) -> Exit {
 
   // The file only moves on once all that it would move past has been reported.
   if exit is not :output_lost and target is some(file) {
-    if file.count is some(replaced) and changes.hidden(replaced, today, selection) is some(hidden) {
-      return not_saved(file, describe(hidden))
-    }
-
-    file.replace(today) catch e {
-      return not_saved(file, match e {
-        InUse(_) => "another run has it (see --wait)"
-        io.Error(failure) => "{failure.reason}"
-      })
+    file.save(today) catch e {
+      say(e.message)
+      return :output_lost
     }
   }
 

@@ -4,12 +4,10 @@ import file_changes
 import io
 import tasks
 import ./saved { NotACount, SavedCount }
-import ./selection { Selection }
 
 // Only `open` makes one, so a file that isn't a saved count is never replaced.
 pub type SaveFile {
   pub readonly name: cli.File,
-  pub readonly count: SavedCount?,  // What a save would replace, if only some products are shown.
   seen: file_changes.Snapshot,
   turn: Turn,
   wait_left: Duration,
@@ -19,16 +17,17 @@ pub type SaveFile {
 // doesn't stop the count, but is never replaced.
 type Turn = no_file | held(io.File) | refused(io.Error)
 
+// `count` is what's in the file, so it's none only if there's no file yet.
+pub data Opened { file: SaveFile, count: SavedCount? }
+
 // Another run had the file for all of the time that this one may wait.
 pub data InUse { name: cli.File }
 
 // Waits for any other run that's saving to this file. Otherwise two runs could compare with the
 // same saved count, and one would report a change that the file had already moved past.
-pub fn open(name: cli.File, selection: Selection, wait: Duration) -> SaveFile
-    fails io.Error | NotACount | InUse {
-  // What may be replaced has been read as a saved count.
-  claim if succeeds and result.seen.bytes is some(bytes) { saved.decode(bytes) returned _ }
-  claim if succeeds and result.seen.bytes is some(bytes) and not selection.names.is_empty() {
+pub fn open(name: cli.File, wait: Duration) -> Opened fails io.Error | NotACount | InUse {
+  // What may be replaced has been read as a saved count, and that's the count that's given.
+  claim if succeeds and result.file.seen.bytes is some(bytes) {
     result.count is some(count) and any saved.decode(source) returned decoded {
       source == bytes and identical(decoded, count)
     }
@@ -41,13 +40,8 @@ pub fn open(name: cli.File, selection: Selection, wait: Duration) -> SaveFile
   if io.stat(path) is none { wait_for_save(name, deadline) }
   stat = io.stat(path) else {
     nothing = file_changes.Snapshot { bytes: none }
-    return SaveFile {
-      name,
-      count: none,
-      seen: nothing,
-      turn: :no_file,
-      wait_left: time_to(deadline),
-    }
+    file = SaveFile { name, seen: nothing, turn: :no_file, wait_left: time_to(deadline) }
+    return Opened { file, count: none }
   }
 
   // Reading a pipe or a terminal could wait for ever.
@@ -62,15 +56,7 @@ pub fn open(name: cli.File, selection: Selection, wait: Duration) -> SaveFile
 
   seen = file_changes.snapshot(path)
   count = if seen.bytes is some(bytes) { some(saved.decode(bytes)) } else { none }
-
-  // It may be large, and a full report has no use for it.
-  SaveFile {
-    name,
-    count: if selection.names.is_empty() { none } else { count },
-    seen,
-    turn,
-    wait_left,
-  }
+  Opened { file: SaveFile { name, seen, turn, wait_left }, count }
 }
 
 fn time_to(deadline: MonotonicTime) -> Duration { max(deadline - Clock.monotonic(), 0s) }
