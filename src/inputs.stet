@@ -4,21 +4,61 @@ import io
 import settings
 import /share/fleet { Server }
 import ./names { show }
-import ./options { Options, Wait }
+import ./options { Options, Wait, selection_of }
 import ./save_file { InUse }
 import ./saved { NotACount, SavedCount }
 import ./saving { Target }
 import ./selection { Selection }
 
+pub data Inputs {
+  selection: Selection,
+  servers: List<Server>,
+  earlier: SavedCount?,  // from `--since`
+  target: Target?,       // from `--save`
+}
+
 // The count can't begin, because a file is wrong.
 pub data Refusal { problems: List<Text> }
+
+pub fn read_inputs(options: Options) -> Inputs fails Refusal | InUse {
+  // Each input is what its option or its file gave.
+  claim before saving.open(_, selection, wait) {
+    identical(selection, selection_of(options)) and wait == options.wait
+  }
+
+  claim if succeeds {
+    identical(result.selection, selection_of(options))
+      and any read_fleet() returned servers { identical(servers, result.servers) }
+      and match result.target {
+        none => options.save is none
+        some(target) => any saving.open returned opened { identical(opened, target) }
+      }
+      and match result.earlier {
+        none => options.since is none
+        some(earlier) => options.since is not none
+          and last read_earlier returned count
+          and identical(count, earlier)
+      }
+  }
+
+  // A run has its turn at the file before it reads what it will compare with.
+  claim before read_earlier(_, _) { options.save is none or open_to_save returned _ }
+
+  selection = selection_of(options)
+
+  // This waits for our turn, so it has to come before `--since` is read. It's also before the fleet
+  // file, which the runtime won't read if `--save` names it.
+  target = options.save.map(file => open_to_save(file, selection, options.wait))
+  servers = read_fleet()
+  earlier = options.since.map(file => read_earlier(file, servers))
+  Inputs { selection, servers, earlier, target }
+}
 
 fn refusal(file: cli.File, problems: [Text]) -> Refusal {
   Refusal { problems: problems.map(problem => "{show(file.text())} {problem}") }
 }
 
-pub fn open_to_save(file: cli.File, selection: Selection, wait: Wait) -> Target
-    fails Refusal | InUse {
+fn open_to_save(file: cli.File, selection: Selection, wait: Wait) -> Target fails Refusal | InUse {
   saving.open(file, selection, wait) catch e {
     match e {
       io.Error(failure) =>
@@ -30,7 +70,7 @@ pub fn open_to_save(file: cli.File, selection: Selection, wait: Wait) -> Target
   }
 }
 
-pub fn read_fleet() -> List<Server> fails Refusal {
+fn read_fleet() -> List<Server> fails Refusal {
   fleet.servers_of(settings.load(() => {
     settings.read_json<fleet.Addresses>(cli.given<Options>().fleet.path())
   })) catch e {
@@ -38,7 +78,7 @@ pub fn read_fleet() -> List<Server> fails Refusal {
   }
 }
 
-pub fn read_earlier(file: cli.File, servers: [Server]) -> SavedCount fails Refusal {
+fn read_earlier(file: cli.File, servers: [Server]) -> SavedCount fails Refusal {
   claim if succeeds {
     every name, _ in result.servers {
       any server in servers { server.name == name }

@@ -51,7 +51,7 @@ pub fn Target.save(self, today: SavedCount) fails NotSaved {
 
   // Only that can hold a save back.
   claim if @may_move_to(today) { SaveFile.replace called }
-  claim succeeds == (SaveFile.replace returned _)
+  claim SaveFile.replace.calls.size <= 1 and succeeds == (SaveFile.replace returned _)
 
   if @replaced is :partly_shown(count, selection)
       and changes.hidden(count, today, selection) is some(hidden) {
