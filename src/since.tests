@@ -102,7 +102,8 @@ test "a new server had zeros" with scenarios {
   })
 }
 
-test "one file moves past a change when that has been reported, and only then" with scenarios {
+test "the regular check saves past a change when that has been reported, and only then"
+    with scenarios {
   with_pair(() => {
     expect run_command("fleet --save count.json").exit_code == 1
     first = read_file("count.json")

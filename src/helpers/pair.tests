@@ -1,7 +1,8 @@
 // A fleet of east and west, whose books a test sets.
+import server/scenarios { write_file }
 import /share/protocol { Flow, LinkLog, State, Transfer }
 import ../snapshot { Piece }
-import ./samples { tea }
+import ./samples { saved_sample, tea }
 import ./scripted { rounds_asked_at, set_delay_at, set_piece, with_servers }
 
 // A server's stocked, held and sold tea.
@@ -57,11 +58,22 @@ pub fn set_delay(delay: Duration) {
 
 pub fn rounds_asked() -> List<Text> { rounds_asked_at("east") }
 
-// The scene begins with the books of `samples.saved_sample`.
+// The scene begins with the books of `saved_sample`.
 pub fn with_pair(scene: fn()) {
   with_servers(["east", "west"], () => {
     set_books((100, 77, 20), (50, 38, 5), :in_transit)
     set_delay(10ms)
+    scene()
+  })
+}
+
+pub const new_loss = "2  vanished at west\n"
+
+// West has lost 2 more since the count that's in count.json.
+pub fn with_new_loss(scene: fn()) {
+  with_pair(() => {
+    write_file("count.json", saved_sample)
+    set_books((100, 77, 20), (50, 35, 9), :arrived)
     scene()
   })
 }
