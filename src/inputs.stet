@@ -6,7 +6,8 @@ import /share/fleet { Server }
 import ./names { show }
 import ./options { Options, Wait, selection_of }
 import ./save_file { InUse }
-import ./saved { NotACount, SavedCount }
+import ./saved { SavedCount }
+import ./saved_json { NotACount }
 import ./saving { Target }
 import ./selection { Selection }
 
@@ -85,7 +86,7 @@ fn read_earlier(file: cli.File, servers: [Server]) -> SavedCount fails Refusal {
     }
   }
 
-  earlier = saved.decode(io.read(file.path())) catch e {
+  earlier = saved_json.decode(io.read(file.path())) catch e {
     fail match e {
       io.Error(failure) => refusal(file, ["can't be read: {failure.reason}"])
       NotACount(not_one) => refusal(file, ["isn't a saved count: {not_one.reason}"])

@@ -6,6 +6,7 @@ import ./helpers/command { regular_check, saved_count }
 import ./helpers/pair { new_loss, with_new_loss, with_pair }
 import ./helpers/samples { saved_sample }
 import ./saved { SavedCount }
+import ./saved_json
 
 test "a file that can't be locked is reported on, and isn't replaced" with scenarios {
   is_read_only = each(true, false)
@@ -51,9 +52,9 @@ test "a first count is saved whole or not at all, whatever fails" with scenarios
     count = simulate(() => run_command("fleet --save count.json --rounds 2 --timeout 1s"))
     main_host().power_loss()
     if read_file("count.json") is some(text) {
-      kept = saved.decode(text)
+      kept = saved_json.decode(text)
       expect kept
-        == SavedCount { ..saved.decode(saved_sample), round: kept.round, taken: kept.taken }
+        == SavedCount { ..saved_json.decode(saved_sample), round: kept.round, taken: kept.taken }
       expect count.stdout.starts_with("Counted 2 servers in round {kept.round}.\n")
       expect count.stdout.ends_with("7  vanished at west\n")
     } else {

@@ -3,7 +3,8 @@ import cli
 import file_changes
 import io
 import tasks
-import ./saved { NotACount, SavedCount }
+import ./saved { SavedCount }
+import ./saved_json { NotACount }
 
 // Only `open` makes one, so a file that isn't a saved count is never replaced.
 pub type SaveFile {
@@ -28,7 +29,7 @@ pub data InUse { name: cli.File }
 pub fn open(name: cli.File, wait: Duration) -> Opened fails io.Error | NotACount | InUse {
   // What may be replaced has been read as a saved count, and that's the count that's given.
   claim if succeeds and result.file.seen.bytes is some(bytes) {
-    result.count is some(count) and any saved.decode(source) returned decoded {
+    result.count is some(count) and any saved_json.decode(source) returned decoded {
       source == bytes and identical(decoded, count)
     }
   }
@@ -55,7 +56,7 @@ pub fn open(name: cli.File, wait: Duration) -> Opened fails io.Error | NotACount
   wait_left = time_to(deadline)
 
   seen = file_changes.snapshot(path)
-  count = if seen.bytes is some(bytes) { some(saved.decode(bytes)) } else { none }
+  count = if seen.bytes is some(bytes) { some(saved_json.decode(bytes)) } else { none }
   Opened { file: SaveFile { name, seen, turn, wait_left }, count }
 }
 
@@ -102,7 +103,7 @@ pub fn SaveFile.replace(self, count: SavedCount) fails io.Error | InUse {
     if @turn is :refused(e) { fail e }
     io.update(path, wait: @wait_left, bytes => {
       if bytes != @seen.bytes { fail io.error(path, :changed) }
-      saved.encode(count).into_bytes()
+      saved_json.encode(count).into_bytes()
     })
   } catch io.Error { reason: :busy, .. } {
     fail InUse { name: @name }

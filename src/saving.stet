@@ -5,7 +5,8 @@ import io
 import ./changes { Hidden, hides_nothing }
 import ./names { show }
 import ./save_file { InUse, Opened, SaveFile }
-import ./saved { NotACount, SavedCount }
+import ./saved { SavedCount }
+import ./saved_json { NotACount }
 import ./selection { Selection }
 
 pub type Target { pub readonly file: SaveFile, pub readonly replaced: Replaced }

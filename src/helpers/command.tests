@@ -3,6 +3,7 @@ import file_details
 import io
 import server/scenarios { CommandResult, main_host, read_file, start_command }
 import ../saved { SavedCount }
+import ../saved_json
 
 pub const regular_check = "fleet --since count.json --save count.json"
 
@@ -50,7 +51,7 @@ pub fn saved_text(path: Str = "count.json") -> Text {
   read_file(path) else panic("nothing was saved")
 }
 
-pub fn saved_count(path: Str = "count.json") -> SavedCount { saved.decode(saved_text(path)) }
+pub fn saved_count(path: Str = "count.json") -> SavedCount { saved_json.decode(saved_text(path)) }
 
 pub fn make_link(target: Path, link: Path) {
   main_host().run_function(() => {

@@ -1,4 +1,4 @@
-import /share/protocol { Units }
+import /share/protocol { Counts, Units }
 import ./audit { Audit }
 import ./helpers/samples { sample_with, saved_sample }
 import ./snapshot { Piece }
