@@ -3,7 +3,7 @@ import json { Json }
 import time { Timestamp }
 import /share/exact_json
 import ./audit { Place }
-import ./mending
+import ./json_errors { units_in_transit, units_of_finding }
 import ./names { show }
 import ./saved { Figures, SavedCount, Spot, Sum, to_the_second }
 import ./snapshot { Link }
@@ -61,14 +61,14 @@ pub fn decode(bytes: [u8]) -> SavedCount fails NotACount {
   Document { round, taken, servers, in_transit, findings } = exact_json.decode<Document>(
     bytes
   ) catch e {
-    fail NotACount { reason: mending.explain(bytes, e) else e.public_message() }
+    fail NotACount { reason: json_errors.explain(bytes, e) else e.public_message() }
   }
 
   var moving = Map<Text, Sum>()
   for product, units in in_transit {
-    sum = sum_of(units) else fail impossible(mending.subject("in_transit", of: product), units)
+    sum = sum_of(units) else fail impossible(units_in_transit(product), units)
     if sum < 0 {
-      fail NotACount { reason: "{mending.subject("in_transit", of: product)}: must be at least 0" }
+      fail NotACount { reason: "{units_in_transit(product)}: must be at least 0" }
     }
 
     moving[product] = sum
@@ -81,10 +81,8 @@ pub fn decode(bytes: [u8]) -> SavedCount fails NotACount {
       fail NotACount { reason: "a finding of {show(entry.product)} is listed twice" }
     }
 
-    gains[spot] = sum_of(entry.units) else fail impossible(
-      mending.subject("units", entry.product, "findings", entry.at, entry.from, entry.to),
-      entry.units,
-    )
+    gains[spot] = sum_of(entry.units)
+      else fail impossible(units_of_finding(spot.product, spot.place), entry.units)
   }
 
   SavedCount { round, taken: time_of(taken), servers, in_transit: moving, gains }

@@ -7,8 +7,8 @@ import tasks
 import /share/exact_json
 import /share/fleet { Server }
 import /share/protocol { LinkLog, Reply, Request, Start, State }
+import ./json_errors
 import ./lines { Reader, TooLong }
-import ./mending
 import ./names
 import ./snapshot { Piece }
 
@@ -121,7 +121,7 @@ fn next_reply(connection: net.Conn, edit reader: Reader, limits: Limits) -> Repl
 
 fn decode(line: [u8]) -> Reply fails Trouble {
   exact_json.decode<Reply>(line) catch e {
-    fail Trouble.garbled(mending.explain(line, e) else "{e}")
+    fail Trouble.garbled(json_errors.explain(line, e) else "{e}")
   }
 }
 

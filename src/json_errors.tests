@@ -1,4 +1,4 @@
-// Checks that the message for a refused reply or saved count says what to mend.
+// Checks that the message for a refused reply or saved count says what is wrong, and where.
 import json
 import server/scenarios { CommandResult, read_file, run_command, write_file }
 import ./helpers/command { regular_check }
@@ -70,7 +70,7 @@ test "what no count could have is named, in a file that's read or replaced" with
 
 // Each place that has a product's units, where `$p` is the product, `$s` a server and `$u` the
 // units.
-table Place  | subject: Str                               | members: Str {
+table Site   | subject: Str                               | members: Str {
   stocked    | `"stocked" of $p`                          | `"type":"state","stocked":{"mug":1,$p:$u}`
   held       | `"held" of $p`                             | `"held":{$p:$u,"mug":1},"type":"state"`
   sold       | `"sold" of $p`                             | `"sold" : { $p : $u } , "type" : "state"`
@@ -130,13 +130,13 @@ test "wherever a product's units are refused, the message says whose they are" (
     "-Infinity",
   ]
   with_west(() => {
-    for place in Place.all {
-      members = place.members
+    for site in Site.all {
+      members = site.members
         .replace("$f", `{"stocked":{},"held":{},"sold":{}}`)
         .replace("$u", values[Int(wrong) % values.size])
         .replace("$p", json.quote(product))
         .replace("$s", json.quote(server))
-      subject = place.subject.replace("$p", show(product)).replace("$s", show(server))
+      subject = site.subject.replace("$p", show(product)).replace("$s", show(server))
       expect refusal_of(members, if has_mark { "\u{feff}" } else { "" }).starts_with("{subject}: ")
     }
   })
