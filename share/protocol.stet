@@ -35,9 +35,12 @@ pub data State {
 // round.
 pub data LinkLog { round: Text, from: Text, last_sent: Int, transfers: List<Transfer> }
 
-// A server sends its state, and then a log for each link in `received`. It sends `spoiled` in place
-// of any of those if it can't finish the round.
-pub type Reply = state(State) | log(LinkLog) | spoiled(Spoiled)
-pub data Spoiled { reason: Text }
+// A server sends its state, and then a log for each link in `received`. If it can't finish the
+// round, it gives up in place of any of those.
+pub type Reply = state(State) | log(LinkLog) | gave_up(GaveUp)
+pub data GaveUp { reason: Text }
 
-pub Reply is Json { tag = :member("type") }
+pub Reply is Json {
+  tag = :member("type")
+  gave_up as "spoiled"
+}

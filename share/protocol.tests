@@ -10,7 +10,7 @@ test "a start is written in the documented form" {
 }
 
 test "a refusal is read in the documented form" {
-  expect json.decode<Reply>(`{"type":"spoiled","reason":"x"}`) == :spoiled(Spoiled { reason: "x" })
+  expect json.decode<Reply>(`{"type":"spoiled","reason":"x"}`) == :gave_up(GaveUp { reason: "x" })
 }
 
 test "a state with an impossible, ambiguous or absent count is refused" {

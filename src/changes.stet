@@ -61,16 +61,24 @@ pub spec fn is_unchanged(before: SavedCount, today: SavedCount) -> Bool {
   }
 }
 
-// The same, of just the products that are shown, or of just those that aren't.
-pub spec fn is_unchanged_where(
+// The same, of just the products that are shown.
+pub spec fn shown_are_unchanged(
   before: SavedCount,
   today: SavedCount,
   selection: Selection,
-  is_shown: Bool,
 ) -> Bool {
   every measure: Measure {
     every product: Text {
-      selection.shows(product) != is_shown or change_in(before, today, measure, product) == 0
+      if selection.shows(product) { change_in(before, today, measure, product) == 0 }
+    }
+  }
+}
+
+// The same, of all the others.
+spec fn hidden_are_unchanged(before: SavedCount, today: SavedCount, selection: Selection) -> Bool {
+  every measure: Measure {
+    every product: Text {
+      if not selection.shows(product) { change_in(before, today, measure, product) == 0 }
     }
   }
 }
@@ -79,7 +87,7 @@ pub spec fn is_unchanged_where(
 pub spec fn hides_nothing(before: SavedCount, today: SavedCount, selection: Selection) -> Bool {
   selection.names.is_empty()
     or (every server, _ in before.servers { today.servers.has(server) }
-      and is_unchanged_where(before, today, selection, is_shown: false))
+      and hidden_are_unchanged(before, today, selection))
 }
 
 // What a report of only some products would leave out.

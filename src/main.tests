@@ -2,7 +2,7 @@
 import server/scenarios {
   CommandResult, becomes_true, heal_network, host, main_host, run_command, wait, write_file,
 }
-import /share/protocol { Flow, Spoiled }
+import /share/protocol { Flow, GaveUp }
 import ./helpers/command { below_heading, no_count }
 import ./helpers/samples { sample_pieces }
 import ./helpers/scripted {
@@ -49,14 +49,14 @@ fn answer_of(name: Str, act: Act) -> Answer {
     :ok | :leak | :stale | :stale_log | :early => state + logs
     :stray_log | :impostor | :one_ended | :wrong_marker | :logged_twice => state + logs
     :log_first => logs + state
-    :refuse => lines_of([:spoiled(Spoiled { reason: "busy" })])
+    :refuse => lines_of([:gave_up(GaveUp { reason: "busy" })])
     :crash | :stall => state
     :crash_mid_line => state + logs.trim_end()
     :hang => ""
     :babble => "hello\n"
     :flood => state + "x".repeat(1_048_577)
     :repeat => state + state
-    :give_up => state + lines_of([:spoiled(Spoiled { reason: "busy\nforged" })])
+    :give_up => state + lines_of([:gave_up(GaveUp { reason: "busy\nforged" })])
   }
 
   Answer { text, hangs_up: act is not :hang | :stall }

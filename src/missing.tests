@@ -3,7 +3,7 @@ import tasks
 import server/scenarios {
   CommandResult, heal_network, host, main_host, run_command, wait, write_file,
 }
-import /share/protocol { Flow, LinkLog, Reply, Spoiled, State }
+import /share/protocol { Flow, GaveUp, LinkLog, Reply, State }
 import ./helpers/command { stalled }
 import ./helpers/scripted { Answer, fleet_file, lines_of, set_answers, set_delay_at, with_servers }
 
@@ -87,7 +87,7 @@ fn Plan.replies(self, name: Name) -> List<Reply> {
     :sound | :stale | :impostor => [state] + logs
     :down | :silent | :long_state => []
     :hangs_up | :long_log => [state]
-    :gives_up => [state, :spoiled(Spoiled { reason: "busy" })]
+    :gives_up => [state, :gave_up(GaveUp { reason: "busy" })]
     :repeats => [state, state]
   }
 }

@@ -1,7 +1,7 @@
 // Prints either report, and gives its exit code. report.stet lays it out.
 import io
 import ./audit { Audit, Finding, are_findings_of, books_balance, gain_at }
-import ./changes { is_unchanged_where }
+import ./changes { shown_are_unchanged }
 import ./names { show }
 import ./outcome { Exit, say }
 import ./report
@@ -68,7 +68,7 @@ pub fn print_changes(
   claim result.code
     == if io.write_stdout failed _ {
       4
-    } else if is_unchanged_where(earlier, today, selection, is_shown: true) {
+    } else if shown_are_unchanged(earlier, today, selection) {
       0
     } else {
       1
@@ -78,7 +78,7 @@ pub fn print_changes(
   rows.retain(change => selection.shows(change.product))
 
   // Any one row shows that there's a change.
-  prove rows.is_empty() == is_unchanged_where(earlier, today, selection, is_shown: true) by {
+  prove rows.is_empty() == shown_are_unchanged(earlier, today, selection) by {
     prove if rows.first() is some(first) {
       changes.change_in(earlier, today, first.measure, first.product) != 0
     }

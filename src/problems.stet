@@ -1,8 +1,14 @@
-// Puts into words what spoiled a round.
+// What can spoil a round, and how each is put into words.
 import ./names { show }
-import ./round { Problem }
 import ./session { Trouble }
 import ./snapshot { Link, Misfit }
+
+// An unlisted server has a link to the fleet, but isn't in its file.
+pub type Problem =
+  | missing(server: Text, Trouble)
+  | unlisted(server: Text)
+  | stalled(Link)
+  | rejected(Misfit)
 
 pub fn describe(problem: Problem) -> Text {
   match problem {

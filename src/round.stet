@@ -2,15 +2,9 @@
 import tasks
 import /share/fleet { Server }
 import /share/protocol { State }
+import ./problems { Problem }
 import ./session { LateLogs, Limits, Trouble }
-import ./snapshot { Link, Misfit, Piece, Snapshot }
-
-// Something that spoils a round. An unlisted server has a link to the fleet, but isn't in its file.
-pub type Problem =
-  | missing(server: Text, Trouble)
-  | unlisted(server: Text)
-  | stalled(Link)
-  | rejected(Misfit)
+import ./snapshot { Link, Piece, Snapshot }
 
 pub data Spoiled { problems: List<Problem> }
 

@@ -61,10 +61,12 @@ pub fn collect(server: Server, round: Str, limits: Limits, on_state: fn(State)) 
   state = match take next_reply(connection, edit reader, limits) {
     :state(first) => first
     :log(_) => fail Trouble.garbled("a log came before the state")
-    :spoiled(spoiled) => fail Trouble.gave_up(spoiled.reason)
+    :gave_up(notice) => fail Trouble.gave_up(notice.reason)
   }
 
-  // Any other state says nothing of this server's links, or of whether it has sent its markers.
+  // Any other state says nothing of this server's links, or of whether it has sent its markers, so
+  // it mustn't reach `on_state`. This can't be left to `snapshot.assemble`, which checks the same,
+  // since a round with a missing server or a late log never gets that far.
   if state.server != server.name { fail Trouble.impostor(state.server) }
   if state.round != round { fail Trouble.stale }
   on_state(state)
@@ -86,7 +88,7 @@ pub fn collect(server: Server, round: Str, limits: Limits, on_state: fn(State)) 
         logs[from] = log
       }
       :state(_) => fail Trouble.garbled("the state came twice")
-      :spoiled(spoiled) => fail Trouble.gave_up(spoiled.reason)
+      :gave_up(notice) => fail Trouble.gave_up(notice.reason)
     }
   }
 

@@ -75,6 +75,9 @@ pub fn assemble(round: Str, servers: [Text], take pieces: Map<Text, Piece>) -> S
   Snapshot { round, pieces }
 }
 
+// `session.collect` has refused a state of another server or round already, to name its server as
+// missing. This is what lets a Snapshot's claim hold wherever its pieces came from, and it's the
+// only check of a log's round.
 fn check_origin(round: Str, server: Str, piece: Piece) {
   claim succeeds == (piece.state.server == server and is_of_round(piece, round))
 

@@ -7,7 +7,7 @@ import system
 import tasks
 import /share/exact_json
 import /share/fleet { Server }
-import /share/protocol { Reply, Spoiled, Start }
+import /share/protocol { GaveUp, Reply, Start }
 import ./books { Message }
 import ./shop { Shop, changed }
 
@@ -93,7 +93,7 @@ fn report_round(connection: net.Conn, round: Str) {
 }
 
 fn give_up(connection: net.Conn) {
-  send(connection, :spoiled(Spoiled { reason: "it was dropped" }))
+  send(connection, :gave_up(GaveUp { reason: "it was dropped" }))
 }
 
 fn send(connection: net.Conn, reply: Reply) { connection.add("{json.encode(reply)}\n") }
