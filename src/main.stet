@@ -87,7 +87,8 @@ fn give_up(in_use: InUse) -> Exit {
   :no_count
 }
 
-fn report_and_save(take given: Inputs, taken: Taken) -> Exit {
+// This takes its arguments, so that the snapshot and the earlier count are freed before the save.
+fn report_and_save(take given: Inputs, take taken: Taken) -> Exit {
   proved require if given.earlier is some(earlier) {
     every server, _ in earlier.servers { taken.snapshot.pieces.has(server) }
   }
@@ -120,7 +121,7 @@ fn report_and_save(take given: Inputs, taken: Taken) -> Exit {
   }
 
   Inputs { selection, target, earlier, .. } = take given
-  Taken { snapshot, began } = taken
+  Taken { snapshot, began } = take taken
   findings = Audit(snapshot).findings()
 
   // This copies every server's figures, so a count that isn't compared or saved does without it.
