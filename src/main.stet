@@ -32,7 +32,7 @@ fn main() -> u8 {
 fn run(options: Options) -> Exit {
   // The last step gets just what the first two gave, and no server of the fleet file is missing.
   claim before report_and_save(given, taken) {
-    any read_inputs(_) returned found { identical(found, given) }
+    any read_inputs(asked) returned found { identical(asked, options) and identical(found, given) }
       and last take_snapshot returned some(accepted)
       and identical(accepted, taken)
       and every server in given.servers { taken.snapshot.pieces.has(server.name) }
