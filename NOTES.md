@@ -31,38 +31,33 @@ None.
 - A product's total includes its sold units, so it equals what was stocked if nothing went astray.
 - A transfer that was sent before a marker but never arrived has vanished on its link. It doesn't
   spoil the round.
-- The baseline is each server's own stocked figure, which is believed.
 - A server that the fleet file leaves out is missing, up or down, if a state given in that round lists
   a link to or from it, even if the rest of that piece never came. It's named once in a round, after
   any listed servers.
 - A server is missing if the state that comes from its address is of another round, or has another
   name. That state doesn't count as given.
 - A server that this machine can't dial, as when it's out of open files, spoils the round. It's named
-  as not asked, and not as missing. A count needs an open file for each server.
+  as not asked, and not as missing.
 - A server that hangs up, gives up, talks nonsense or passes `--max-reply` after its state, and before
   its last log, hasn't answered. It's missing, and no link to or from it is called stalled.
 - Stalled links come after a round's other lines, sorted by the sender's name and then the receiver's.
-  Names are compared byte by byte, before any quoting.
 - A round is dropped at its first trouble, so it may name only that server, or only some of its stalled
   links, and states that haven't been read by then don't count as given. But if a server's logs are
   late, and none of those that it waits for has given its state, the round goes on while a listed one
   still may. The last round waits for all of them. A rejection gives only the first misfit.
 - A line break is LF or CR LF, and neither counts toward `--max-reply`.
-- Names have no limit of their own, and every row of a report is padded to its longest name.
 - The pause between rounds starts at up to a second, and doubles to at most ten.
-- A count in a reply is a whole number from 0 to 2^63 - 1. Any other spoils the round.
-- Names of products and servers are compared exactly, so "Tea" and "tea" are two products. A name
-  that's empty, begins with a quote, has a space at either end or has an invisible character is printed
-  as a JSON string, such as `"tea\u200e"`. Letters that merely look alike are printed as they are.
+- Names of products and servers are compared exactly, so "Tea" and "tea" are two products, and are sorted
+  byte by byte, before any quoting. A name is printed as a JSON string, such as `"tea\u200e"`, if it's
+  empty, begins with a quote, has a space at either end or has an invisible character, and otherwise as it is.
 - A product has a row of totals if some server lists it as held, sold, stocked or in a log, even with
   zero units. One that's only in a link's running totals has none, but can have findings.
 - A name that `--product` gives and that has no totals still has its findings and changes shown, and they
   set the exit code. `no totals for` is said before the report is written, in the heading's order.
-- `Showing only:` sorts names byte by byte, before any quoting. A comma doesn't get a name quoted.
 - A saved count may have fields that we don't know, which a save drops, and findings in any order or
   of zero units. It isn't one if a finding has both `at` and an end of a link, if `taken` isn't written
-  as we write it, or if a number is one that no count can give: a fraction, a negative figure, a
-  server's figure above 2^63 - 1, or a sum of 2^126 or more either way.
+  as we write it, or if a number is one that no count can give: a fraction, negative units in
+  transit, or a sum of 2^126 or more either way.
 - A `--save` file that can't be read, or is a folder, a pipe or a device, is refused with exit code 2.
   If it's a saved count that can't be written to or locked, the report is printed, and saving fails.
 - A run that saves waits for its turn before it reads the fleet file or a saved count. After 10 seconds
